@@ -1,0 +1,75 @@
+// Which lid is on which container.
+import ./kitchenware { Container, Lid, Pair }
+
+pub type Arrangement { pub readonly pairs: Set<Pair> }
+  // Nothing has more than one partner.
+  claim every a in @pairs {
+    every b in @pairs { (a.lid == b.lid) == (a.container == b.container) }
+  }
+
+pub Arrangement is Equal
+
+pub fn Arrangement.new() -> Arrangement {
+  claim result.pairs.is_empty()
+
+  Arrangement { pairs: Set() }
+}
+
+pub fn Arrangement.container_of(self, lid: Lid) -> Container? {
+  claim if result is some(container) { @pairs.has(Pair { lid, container }) }
+  claim every pair in @pairs {
+    if pair.lid == lid { result == pair.container }
+  }
+
+  for pair in @pairs {
+    if pair.lid == lid { return pair.container }
+  }
+
+  none
+}
+
+pub fn Arrangement.lid_of(self, container: Container) -> Lid? {
+  claim if result is some(lid) { @pairs.has(Pair { lid, container }) }
+  claim every pair in @pairs {
+    if pair.container == container { result == pair.lid }
+  }
+
+  for pair in @pairs {
+    if pair.container == container { return pair.lid }
+  }
+
+  none
+}
+
+// Joins a pair. Their old partners are left alone, and nobody else moves.
+pub fn Arrangement.put(edit self, joined: Pair) {
+  claim every pair: Pair {
+    @pairs.has(pair)
+      == (pair == joined
+        or ((old @pairs).has(pair)
+          and pair.lid != joined.lid
+          and pair.container != joined.container))
+  }
+
+  @pairs.retain(pair => pair.lid != joined.lid and pair.container != joined.container)
+  @pairs.add(joined)
+}
+
+pub fn Arrangement.lift(edit self, lid: Lid) {
+  claim every pair: Pair {
+    @pairs.has(pair) == ((old @pairs).has(pair) and pair.lid != lid)
+  }
+
+  @pairs.retain(pair => pair.lid != lid)
+}
+
+// Returns what this arrangement becomes when each pair is joined in turn.
+pub fn Arrangement.after(self, joined: [Pair]) -> Arrangement {
+  claim every pair in result.pairs { @pairs.has(pair) or joined.has(pair) }
+
+  var next = self
+  for pair in joined { next.put(pair) }
+  next
+}
+
+pub fn Arrangement.of(pairs: [Pair]) -> Arrangement { Arrangement().after(pairs) }
