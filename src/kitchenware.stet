@@ -29,6 +29,12 @@ pub table Container | title: Str {
 
 pub data Pair { lid: Lid, container: Container }
 
+pub fn all_pairs() -> List<Pair> {
+  claim every pair: Pair { result.has(pair) }
+
+  Lid.all.flat_map(lid => Container.all.map(container => Pair { lid, container }))
+}
+
 test "no two names begin with the same letter" {
   initials = Lid.all.map(lid => lid.name[0]) + Container.all.map(container => container.name[0])
   expect Set.of(initials).size == initials.size

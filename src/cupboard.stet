@@ -1,0 +1,76 @@
+// Who fits whom, who prefers whom, and who would run off together.
+import ./arrangement { Arrangement }
+import ./kitchenware { Container, Lid, Pair }
+
+// Everything in the cupboard, with its ranking of what it fits, favorite first.
+pub data Cupboard { lids: Map<Lid, List<Container>>, containers: Map<Container, List<Lid>> }
+
+pub fn Cupboard.fits(self, pair: Pair) -> Bool {
+  @lids.get(pair.lid) is some(containers)
+    and containers.has(pair.container)
+    and @containers.get(pair.container) is some(lids)
+    and lids.has(pair.lid)
+}
+
+// The suitor has a place in the ranking, and the partner has neither that place nor a better one.
+spec fn ranks_above<T: Exact>(ranking: [T], suitor: T, partner: T) -> Bool {
+  any place in 0..ranking.size {
+    ranking[place] == suitor and every better in 0..=place { ranking[better] != partner }
+  }
+}
+
+// The two fit, and each is either alone or ranks the other strictly above its partner.
+pub spec fn Cupboard.prefer_each_other(self, arrangement: Arrangement, pair: Pair) -> Bool {
+  containers = @lids.get(pair.lid) else return false
+  lids = @containers.get(pair.container) else return false
+  containers.has(pair.container) and lids.has(pair.lid) and every present in arrangement.pairs {
+    (present.lid != pair.lid or ranks_above(containers, pair.container, present.container))
+      and (present.container != pair.container or ranks_above(lids, pair.lid, present.lid))
+  }
+}
+
+pub spec fn Cupboard.is_stable(self, arrangement: Arrangement) -> Bool {
+  every pair in arrangement.pairs { @fits(pair) }
+    and every pair: Pair { not @prefer_each_other(arrangement, pair) }
+}
+
+// Anyone in the ranking is better than being alone.
+fn prefers<T: Equal + Copy>(ranking: [T], suitor: T, partner: T?) -> Bool {
+  claim result
+    == if partner is some(present) {
+      ranks_above(ranking, suitor, present)
+    } else {
+      ranking.has(suitor)
+    }
+
+  for choice in ranking {
+    if partner == choice { return false }
+    if suitor == choice { return true }
+  }
+
+  false
+}
+
+pub fn Cupboard.would_elope(self, arrangement: Arrangement, pair: Pair) -> Bool {
+  claim result == @prefer_each_other(arrangement, pair)
+
+  containers = @lids.get(pair.lid) else return false
+  lids = @containers.get(pair.container) else return false
+  prefers(containers, pair.container, arrangement.container_of(pair.lid))
+    and prefers(lids, pair.lid, arrangement.lid_of(pair.container))
+}
+
+pub fn Cupboard.elopements(self, arrangement: Arrangement) -> List<Pair> {
+  claim every pair: Pair { result.has(pair) == @prefer_each_other(arrangement, pair) }
+
+  // Nobody is accused of eloping with its own partner, or with something that it doesn't fit.
+  claim every pair in result { not arrangement.pairs.has(pair) and @fits(pair) }
+
+  kitchenware.all_pairs().filter(pair => @would_elope(arrangement, pair))
+}
+
+pub fn Cupboard.is_peaceful(self, arrangement: Arrangement) -> Bool {
+  claim result == @is_stable(arrangement)
+
+  arrangement.pairs.all(pair => @fits(pair)) and @elopements(arrangement).is_empty()
+}
