@@ -1,4 +1,5 @@
 // Helpers that several modules' tests share.
+import random
 import ./arrangement { Arrangement }
 import ./cupboard { Cupboard }
 import ./kitchenware { Container, Lid, Pair }
@@ -39,5 +40,24 @@ pub fn spare_lid() -> Cupboard {
   cupboard.lids[:foil] = [:soup]
   cupboard.containers[:jam] = [:amber, :bamboo]
   cupboard.containers[:soup] = [:amber, :foil, :bamboo]
+  cupboard
+}
+
+pub type Pick = Int where 0 <= it <= 3
+
+// Makes a cupboard of four lids and four containers, with random rankings. They all fit each other,
+// apart from the misfits.
+pub fn random_cupboard(seed: Int, misfits: [(Pick, Pick)]) -> Cupboard {
+  var rng = random.new(seed), cupboard = Cupboard { lids: Map(), containers: Map() }
+  for lid in 0..4 {
+    for container in 0..4 {
+      edit containers = cupboard.lids.get_or_insert(Lid.all[lid], [])
+      edit lids = cupboard.containers.get_or_insert(Container.all[container], [])
+      if misfits.has((lid, container)) { continue }
+      containers.insert(rng.between(0, containers.size), Container.all[container])
+      lids.insert(rng.between(0, lids.size), Lid.all[lid])
+    }
+  }
+
   cupboard
 }

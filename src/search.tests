@@ -1,0 +1,37 @@
+import ./fixtures { Pick, arranged, love_triangle, random_cupboard, spare_lid }
+
+fn expect_finds(cupboard: Cupboard, expected: [Arrangement]) {
+  found = peaceful_arrangements(cupboard)
+  expect found.size == expected.size and expected.all(arrangement => found.has(arrangement))
+}
+
+test "finds the compromise as well as both extremes" {
+  expect_finds(love_triangle(), [
+    fixtures.best_for_lids(),
+    fixtures.compromise(),
+    fixtures.best_for_containers(),
+  ])
+}
+
+test "finds a peace that leaves a lid over" {
+  expect_finds(spare_lid(), [arranged([(:amber, :soup), (:bamboo, :jam)])])
+}
+
+fn every_arrangement(cupboard: Cupboard) -> List<Arrangement> {
+  var found: List<Arrangement> = [Arrangement()]
+  for pair in kitchenware.all_pairs().filter(candidate => cupboard.fits(candidate)) {
+    with_room = found.filter(
+      smaller => smaller.container_of(pair.lid) is none and smaller.lid_of(pair.container) is none
+    )
+    found.append(with_room.map(smaller => smaller.after([pair])))
+  }
+
+  found
+}
+
+expect every_arrangement(random_cupboard(0, [])).size == 209
+
+test "matches trying every arrangement" (seed: Int, misfits: List<(Pick, Pick)>) {
+  cupboard = random_cupboard(seed, misfits)
+  expect_finds(cupboard, every_arrangement(cupboard).filter(tried => cupboard.is_peaceful(tried)))
+}
