@@ -73,3 +73,12 @@ pub fn Arrangement.after(self, joined: [Pair]) -> Arrangement {
 }
 
 pub fn Arrangement.of(pairs: [Pair]) -> Arrangement { Arrangement().after(pairs) }
+
+// Returns the new pairs when each lid takes the next one's container, and the last takes the
+// first's.
+pub fn exchanged(circle: [Pair]) -> List<Pair> {
+  List.filled_by(circle.size, at => Pair {
+    lid: circle[at].lid,
+    container: circle[(at + 1) % circle.size].container,
+  })
+}

@@ -1,4 +1,4 @@
-import ./fixtures { arranged }
+import ./fixtures { arranged, pairs }
 
 test "a new pair leaves both old partners alone" {
   var arrangement = arranged([(:amber, :soup), (:cork, :jam), (:foil, :pie)])
@@ -12,4 +12,9 @@ test "lifting a lid uncovers only its container" {
   var arrangement = arranged([(:amber, :soup), (:cork, :jam)])
   arrangement.lift(:amber)
   expect arrangement == arranged([(:cork, :jam)])
+}
+
+test "in an exchange, each lid takes the next one's container" {
+  expect exchanged(pairs([(:amber, :soup), (:cork, :jam), (:foil, :pie)]))
+    == pairs([(:amber, :jam), (:cork, :pie), (:foil, :soup)])
 }

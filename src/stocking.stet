@@ -1,0 +1,90 @@
+// Makes up a cupboard. Random rankings seldom allow more than two peaceful arrangements, so these
+// are written around a history of exchanges. Each lid ranks its partners from first to last, and
+// each container from last to first, which makes every arrangement in the history peaceful.
+import random { Rng }
+import ./arrangement { Arrangement, exchanged }
+import ./cupboard { Cupboard }
+import ./kitchenware { Container, Lid, Pair }
+import ./levels { Level }
+
+const longest_circle = 4
+const most_fits_per_lid = 6  // With more, a ranking is too long to take in at a glance.
+
+pub fn stock(level: Level, edit rng: Rng) -> Cupboard {
+  var lids = rng.sample(Lid.all, level.lids)
+  var containers = rng.sample(Container.all.filter(other => other != :soup), level.containers - 1)
+  containers.push(:soup)
+  rng.shuffle(edit lids)
+  rng.shuffle(edit containers)
+
+  var cupboard = Cupboard { lids: Map(), containers: Map() }
+  for lid in Lid.all {
+    if lids.has(lid) { cupboard.lids[lid] = [] }
+  }
+
+  for container in Container.all {
+    if containers.has(container) { cupboard.containers[container] = [] }
+  }
+
+  couples = min(lids.size, containers.size)  // Whatever is over stays single.
+  first_pairs = List.filled_by(couples, at => Pair { lid: lids[at], container: containers[at] })
+  history = write_history(edit cupboard, first_pairs, edit rng)
+  add_decoys(edit cupboard, history, edit rng)
+  cupboard
+}
+
+fn write_history(edit cupboard: Cupboard, first_pairs: [Pair], edit rng: Rng) -> List<Arrangement> {
+  var present = Arrangement(), history = List<Arrangement>(), proposed = copy first_pairs
+  for _ in 0..4 * first_pairs.size {
+    if proposed.all(pair => can_meet(cupboard, pair)) {
+      for pair in proposed {
+        introduce(edit cupboard, pair, fit_count(cupboard, pair.lid), 0)
+      }
+
+      present = present.after(proposed)
+      history.push(present)
+    }
+
+    proposed = exchanged(rng.sample(present.pairs.keys(), rng.between(2, longest_circle)))
+  }
+
+  history
+}
+
+// Hides the history among other fits. They may spoil its first and last arrangements, so that
+// giving one side all of its favorites doesn't always bring peace.
+fn add_decoys(edit cupboard: Cupboard, history: [Arrangement], edit rng: Rng) {
+  var candidates = kitchenware.all_pairs()
+  rng.shuffle(edit candidates)
+  for pair in candidates {
+    if not can_meet(cupboard, pair) { continue }
+    suitors = cupboard.containers.get(pair.container) else panic("the container is in the cupboard")
+    var trial = cupboard
+    introduce(
+      edit trial,
+      pair,
+      rng.between(0, fit_count(cupboard, pair.lid)),
+      rng.between(0, suitors.size),
+    )
+    if every at in 1..history.size - 1 { not trial.would_elope(history[at], pair) } {
+      cupboard = trial
+    }
+  }
+}
+
+fn can_meet(cupboard: Cupboard, pair: Pair) -> Bool {
+  cupboard.lids.has(pair.lid)
+    and cupboard.containers.has(pair.container)
+    and not cupboard.fits(pair)
+    and fit_count(cupboard, pair.lid) < most_fits_per_lid
+}
+
+// Puts each of a pair in the other's ranking.
+fn introduce(edit cupboard: Cupboard, pair: Pair, container_place: Int, lid_place: Int) {
+  cupboard.lids.get_or_insert(pair.lid, []).insert(container_place, pair.container)
+  cupboard.containers.get_or_insert(pair.container, []).insert(lid_place, pair.lid)
+}
+
+fn fit_count(cupboard: Cupboard, lid: Lid) -> Size {
+  (cupboard.lids.get(lid) else panic("the lid is in the cupboard")).size
+}
