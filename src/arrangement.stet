@@ -67,7 +67,7 @@ pub fn Arrangement.lift(edit self, lid: Lid) {
 pub fn Arrangement.after(self, joined: [Pair]) -> Arrangement {
   claim every pair in result.pairs { @pairs.has(pair) or joined.has(pair) }
 
-  var next = self
+  var next = copy self
   for pair in joined { next.put(pair) }
   next
 }

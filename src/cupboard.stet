@@ -74,3 +74,11 @@ pub fn Cupboard.is_peaceful(self, arrangement: Arrangement) -> Bool {
 
   arrangement.pairs.all(pair => @fits(pair)) and @elopements(arrangement).is_empty()
 }
+
+// For each lid, how many containers it would rather be on.
+pub fn Cupboard.regrets(self, arrangement: Arrangement) -> List<Int> {
+  @lids.map((lid, ranking) => {
+    partner = arrangement.container_of(lid)
+    Int(ranking.count(container => prefers(ranking, container, partner)))
+  })
+}

@@ -21,3 +21,7 @@ test "there can be peace with a lid left over" {
 test "there's no peace with a lid where it doesn't fit" {
   expect not spare_lid().is_peaceful(arranged([(:amber, :soup), (:bamboo, :jam), (:foil, :pie)]))
 }
+
+test "a lid that's alone regrets everything that it fits" {
+  expect spare_lid().regrets(arranged([(:amber, :jam), (:foil, :soup)])) == [1, 2, 0]
+}

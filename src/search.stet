@@ -10,7 +10,7 @@ pub fn peaceful_arrangements(cupboard: Cupboard) -> List<Arrangement> {
 // Returns every peaceful way to settle the waiting lids, without moving the others.
 fn completions(cupboard: Cupboard, partial: Arrangement, waiting: [Lid]) -> List<Arrangement> {
   if is_doomed(cupboard, partial, waiting) { return [] }
-  lid = waiting.first() else return if cupboard.is_peaceful(partial) { [partial] } else { [] }
+  lid = waiting.first() else return if cupboard.is_peaceful(partial) { [copy partial] } else { [] }
 
   var found = completions(cupboard, partial, waiting[1..])  // The lid may be left over.
   for container, _ in cupboard.containers {

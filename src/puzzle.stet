@@ -1,0 +1,48 @@
+// A cupboard and demands that can be met together.
+import random
+import ./arrangement { Arrangement }
+import ./cook
+import ./cupboard { Cupboard }
+import ./demands { Demand, is_solution, wins }
+import ./levels { Level }
+import ./search { peaceful_arrangements }
+import ./stocking
+
+pub type Puzzle {
+  pub readonly cupboard: Cupboard,
+  pub readonly demands: List<Demand>,
+  pub readonly peaces: List<Arrangement>,  // For hints only. A win is judged by the rules.
+}
+  // Every puzzle can be won.
+  claim any peace in @peaces { is_solution(@cupboard, @demands, peace) }
+
+// Returns none if there's no way to win.
+pub fn Puzzle.of(cupboard: Cupboard, demands: [Demand]) -> Puzzle? {
+  peaces = peaceful_arrangements(cupboard)
+  if not peaces.any(peace => wins(cupboard, demands, peace)) { return none }
+  Puzzle { cupboard, demands, peaces }
+}
+
+// The same level and seed always give the same puzzle.
+pub fn Puzzle.deal(level: Level, seed: Int) -> Puzzle {
+  var rng = random.stream(seed, level.number())
+  loop {
+    cupboard = stocking.stock(level, edit rng)
+    if not gives_everyone_a_choice(cupboard) { continue }
+    peaces = peaceful_arrangements(cupboard)
+    if peaces.size < level.peaces { continue }
+    demands = cook.choose_demands(cupboard, peaces, level.demands, edit rng) else continue
+    return Puzzle.of(cupboard, demands) else panic("the cook only asks for what's possible")
+  }
+}
+
+fn gives_everyone_a_choice(cupboard: Cupboard) -> Bool {
+  cupboard.lids.all((_, ranking) => ranking.size >= 2)
+    and cupboard.containers.all((_, ranking) => ranking.size >= 2)
+}
+
+pub fn Puzzle.is_won_by(self, arrangement: Arrangement) -> Bool {
+  claim result == is_solution(@cupboard, @demands, arrangement)
+
+  wins(@cupboard, @demands, arrangement)
+}
