@@ -3,6 +3,7 @@ import random
 import ./arrangement { Arrangement }
 import ./cupboard { Cupboard }
 import ./kitchenware { Container, Lid, Pair }
+import ./puzzle { Puzzle }
 
 pub fn pairs(couples: [(Lid, Container)]) -> List<Pair> {
   couples.map(((lid, container)) => Pair { lid, container })
@@ -60,4 +61,9 @@ pub fn random_cupboard(seed: Int, misfits: [(Pick, Pick)]) -> Cupboard {
   }
 
   cupboard
+}
+
+// The love triangle, with a demand that only the compromise meets.
+pub fn soup_puzzle() -> Puzzle {
+  Puzzle.of(love_triangle(), [:covered(:soup, :leakproof)]) else panic("the compromise wins")
 }

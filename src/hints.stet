@@ -1,0 +1,80 @@
+// The next step from any arrangement toward a win.
+import ./arrangement { Arrangement }
+import ./cupboard { Cupboard }
+import ./demands { is_solution }
+import ./kitchenware { Pair }
+import ./puzzle { Puzzle }
+
+pub type Hint =
+  | nudge(Pair)         // a step toward peace
+  | circle(List<Pair>)  // the new pairs, in which each lid has taken the next one's container
+
+pub fn Hint.pairs(self) -> List<Pair> {
+  match self {
+    :nudge(pair) => [pair]
+    :circle(pairs) => pairs
+  }
+}
+
+pub fn next_hint(puzzle: Puzzle, present: Arrangement) -> Hint? {
+  claim (result is none) == is_solution(puzzle.cupboard, puzzle.demands, present)
+
+  // A circle leads from one peaceful arrangement to another.
+  claim if result is some(:circle(pairs)) {
+    puzzle.cupboard.is_stable(present) and puzzle.cupboard.is_stable(present.after(pairs))
+  }
+
+  if puzzle.is_won_by(present) { return none }
+  if not puzzle.cupboard.is_peaceful(present) { return :nudge(step_toward_peace(puzzle, present)) }
+  :circle(step_toward_win(puzzle, present))
+}
+
+fn step_toward_peace(puzzle: Puzzle, present: Arrangement) -> Pair {
+  missing =
+    puzzle.peaces.map(peace => peace.pairs.keys().filter(pair => not present.pairs.has(pair)))
+  fewest = missing.min_by(pairs => pairs.size) else panic("a puzzle has a peaceful arrangement")
+  fewest.first() else panic("no pair that fits can be added to a peaceful arrangement")
+}
+
+// Returns the gentlest circle that gets closer to the nearest win. In the theory of stable
+// matchings that's a rotation, and rotations connect any two stable matchings, so there is one.
+fn step_toward_win(puzzle: Puzzle, present: Arrangement) -> List<Pair> {
+  claim puzzle.cupboard.is_stable(present.after(result))
+
+  cupboard = puzzle.cupboard
+  solutions = puzzle.peaces.filter(peace => puzzle.is_won_by(peace))
+  goal = solutions.min_by(solution => distance(cupboard, present, solution))
+    else panic("a puzzle can be won")
+  circles = puzzle.peaces.filter_map(peace => first_circle(present, peace))
+  helpful = circles.filter(circle => {
+    next = present.after(circle)
+    cupboard.is_peaceful(next)
+      and distance(cupboard, next, goal) < distance(cupboard, present, goal)
+  })
+
+  helpful.min_by(circle => distance(cupboard, present, present.after(circle)))
+    else panic("some rotation leads toward the goal")
+}
+
+// How many places the lids move in their rankings, in all.
+fn distance(cupboard: Cupboard, from: Arrangement, to: Arrangement) -> Int {
+  later = cupboard.regrets(to)
+  var total = 0
+  for at, regret in cupboard.regrets(from) { total += (later[at] - regret).abs() }
+  total
+}
+
+// All peaceful arrangements leave the same things single, so two of them differ only by circles of
+// exchanges. Returns one of those, or none if they're the same.
+fn first_circle(from: Arrangement, to: Arrangement) -> List<Pair>? {
+  var pair = try to.pairs.keys().first_where(wanted => not from.pairs.has(wanted))
+  var circle = List<Pair>()
+  while not circle.has(pair) {
+    circle.push(pair)
+    lid = from.lid_of(pair.container) else panic("every peace covers the same containers")
+    container = to.container_of(lid) else panic("every peace uses the same lids")
+    pair = Pair { lid, container }
+  }
+
+  circle
+}

@@ -1,0 +1,71 @@
+import random
+import ./fixtures { Pick, arranged, compromise, pairs, random_cupboard, soup_puzzle }
+import ./levels { Level }
+import ./search { peaceful_arrangements }
+
+test "a circle can go down the lids' rankings, or up them" {
+  expect next_hint(soup_puzzle(), fixtures.best_for_lids())
+    == :circle(pairs([(:amber, :soup), (:bamboo, :pie), (:foil, :jam)]))
+  expect next_hint(soup_puzzle(), fixtures.best_for_containers())
+    == :circle(pairs([(:amber, :soup), (:foil, :jam), (:bamboo, :pie)]))
+}
+
+test "without peace, a hint builds on what the player has" {
+  expect next_hint(soup_puzzle(), arranged([(:amber, :pie), (:foil, :soup)]))
+    == :nudge(Pair { lid: :bamboo, container: :jam })
+}
+
+test "a winner gets no hint" { expect next_hint(soup_puzzle(), compromise()) is none }
+
+// Each lid takes the next one's container, peace holds, and the lids all gain or all lose.
+fn expect_is_circle(cupboard: Cupboard, present: Arrangement, circle: [Pair]) {
+  expect circle.size >= 2 and cupboard.is_peaceful(present.after(circle))
+  var gains = Set<Bool>()
+  for at, pair in circle {
+    expect present.lid_of(pair.container) == circle[(at + 1) % circle.size].lid
+    ranking = cupboard.lids.get(pair.lid) else panic("the lid is in the cupboard")
+    partner = present.container_of(pair.lid)
+    gains.add(
+      ranking.first_where(other => other == pair.container or partner == other) == pair.container
+    )
+  }
+
+  expect gains.size == 1
+}
+
+fn expect_hints_win(puzzle: Puzzle, start: Arrangement) {
+  var present = copy start, visited = List<Arrangement>()
+  while next_hint(puzzle, present) is some(hint) {
+    expect not visited.has(present)
+    visited.push(copy present)
+    expect hint.pairs().all(pair => puzzle.cupboard.fits(pair))
+    expect (hint is :circle(_)) == puzzle.cupboard.is_peaceful(present)
+    if hint is :circle(circle) { expect_is_circle(puzzle.cupboard, present, circle) }
+    present = present.after(hint.pairs())
+  }
+
+  expect puzzle.is_won_by(present)
+}
+
+test "hints win from every peaceful arrangement of a deal" {
+  puzzle = Puzzle.deal(each(Level.all), each(0..4))
+  for peace in puzzle.peaces { expect_hints_win(puzzle, peace) }
+}
+
+test "hints win from a muddle" {
+  puzzle = Puzzle.deal(each(Level.all), each(4..8))
+  fitting = kitchenware.all_pairs().filter(pair => puzzle.cupboard.fits(pair))
+  var rng = random.new(1)
+  for count in 0..=fitting.size {
+    expect_hints_win(puzzle, Arrangement.of(rng.sample(fitting, count)))
+  }
+}
+
+test "hints win in cupboards that weren't made for them" (seed: Int, misfits: List<(Pick, Pick)>) {
+  cupboard = random_cupboard(seed, misfits)
+  for peace in peaceful_arrangements(cupboard) {
+    for pair in peace.pairs {
+      if Puzzle.of(cupboard, [:apart(pair)]) is some(puzzle) { expect_hints_win(puzzle, peace) }
+    }
+  }
+}
