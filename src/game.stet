@@ -1,0 +1,105 @@
+// One puzzle in play: the player's moves, and the hints that they've seen.
+import ./arrangement { Arrangement, exchanged }
+import ./cupboard { Cupboard }
+import ./demands { is_solution }
+import ./hints { Hint, next_hint }
+import ./kitchenware { Container, Lid, Pair }
+import ./puzzle { Puzzle }
+
+pub type Refusal =
+  | no_such_lid(Lid)
+  | no_such_container(Container)
+  | misfit(Pair)
+  | loose_lid(Lid)
+  | repeated_lid(Lid)
+  | nothing_to_undo
+  | no_hint_to_follow
+
+spec fn all_fit(cupboard: Cupboard, arrangement: Arrangement) -> Bool {
+  every pair in arrangement.pairs { cupboard.fits(pair) }
+}
+
+pub type Game {
+  pub readonly puzzle: Puzzle,
+  pub readonly present: Arrangement = Arrangement(),
+  pub readonly past: List<Arrangement> = [],
+  pub readonly hint: Hint? = none,  // shown since the last move
+  pub readonly hints_taken: Int = 0,
+}
+  // A lid only ever sits on a container that it fits.
+  claim all_fit(@puzzle.cupboard, @present)
+  claim every earlier in @past { all_fit(@puzzle.cupboard, earlier) }
+
+pub fn Game.new(take puzzle: Puzzle) -> Game { Game { puzzle } }
+
+pub fn Game.is_won(self) -> Bool {
+  claim result == is_solution(@puzzle.cupboard, @puzzle.demands, @present)
+
+  @puzzle.is_won_by(@present)
+}
+
+// Joins all of the pairs in one move, or none of them.
+pub fn Game.put(edit self, pairs: [Pair]) {
+  claim succeeds == every pair in pairs { (old @puzzle).cupboard.fits(pair) }
+  claim if fails { identical(self, old self) }
+
+  for pair in pairs { check_fit(@puzzle.cupboard, pair) }
+  @move_to(@present.after(pairs))
+}
+
+fn check_fit(cupboard: Cupboard, pair: Pair) {
+  if not cupboard.lids.has(pair.lid) { fail Refusal.no_such_lid(pair.lid) }
+  if not cupboard.containers.has(pair.container) { fail Refusal.no_such_container(pair.container) }
+  if not cupboard.fits(pair) { fail Refusal.misfit(pair) }
+}
+
+// Each lid takes the next one's container, and the last takes the first's.
+pub fn Game.exchange(edit self, lids: [Lid]) {
+  var circle = List<Pair>()
+  for lid in lids {
+    pair = @pair_of(lid)
+    if circle.has(pair) { fail Refusal.repeated_lid(lid) }
+    circle.push(pair)
+  }
+
+  @put(exchanged(circle))
+}
+
+pub fn Game.lift(edit self, lid: Lid) {
+  _ = @pair_of(lid)
+  var next = copy @present
+  next.lift(lid)
+  @move_to(next)
+}
+
+pub fn Game.clear(edit self) { @move_to(Arrangement()) }
+
+pub fn Game.undo(edit self) {
+  @present = @past.pop() else fail Refusal.nothing_to_undo
+  @hint = none
+}
+
+// Asking again before the next move doesn't count as another hint.
+pub fn Game.ask_for_hint(edit self) {
+  if @hint is not none { return }
+  @hint = next_hint(@puzzle, @present)
+  if @hint is not none { @hints_taken += 1 }
+}
+
+pub fn Game.follow_hint(edit self) {
+  hint = @hint else fail Refusal.no_hint_to_follow
+  @put(hint.pairs())
+}
+
+fn Game.pair_of(self, lid: Lid) -> Pair {
+  if not @puzzle.cupboard.lids.has(lid) { fail Refusal.no_such_lid(lid) }
+  Pair { lid, container: @present.container_of(lid) else fail Refusal.loose_lid(lid) }
+}
+
+fn Game.move_to(edit self, take next: Arrangement) {
+  proved require all_fit(@puzzle.cupboard, next)
+
+  if next == @present { return }
+  @past.push(replace(edit @present, next))
+  @hint = none
+}

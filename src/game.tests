@@ -1,0 +1,63 @@
+import ./fixtures { arranged, best_for_lids, compromise, pairs, soup_puzzle, spare_lid }
+
+fn peaceful_game() -> Game {
+  var game = Game(soup_puzzle())
+  game.put(best_for_lids().pairs.keys())
+  game
+}
+
+test "one bad pair refuses the whole move" {
+  var game = Game(Puzzle.of(spare_lid(), []) else panic("there are no demands"))
+  expect game.put(pairs([(:amber, :soup), (:foil, :jam)])) fails :misfit(Pair {
+    lid: :foil,
+    container: :jam,
+  })
+
+  expect game.put(pairs([(:iron, :soup)])) fails :no_such_lid(:iron)
+  expect game.put(pairs([(:amber, :tea)])) fails :no_such_container(:tea)
+  expect game.present == Arrangement() and game.past.is_empty()
+}
+
+test "an exchange is one move, and can win" {
+  var game = peaceful_game()
+  game.exchange([:amber, :bamboo, :foil])
+  expect game.present == compromise() and game.is_won()
+  game.undo()
+  expect game.present == best_for_lids() and not game.is_won()
+}
+
+test "an exchange takes different lids, each on a container" {
+  var game = peaceful_game()
+  game.lift(:foil)
+  expect game.exchange([:amber, :foil]) fails :loose_lid(:foil)
+  expect game.exchange([:amber, :iron]) fails :no_such_lid(:iron)
+  expect game.exchange([:amber, :bamboo, :amber]) fails :repeated_lid(:amber)
+  expect game.present == arranged([(:amber, :jam), (:bamboo, :soup)])
+}
+
+test "undo goes back to the start, and skips moves that changed nothing" {
+  var game = peaceful_game()
+  game.put(pairs([(:amber, :jam)]))
+  game.clear()
+  expect game.present == Arrangement()
+  game.undo()
+  expect game.present == best_for_lids()
+  game.undo()
+  expect game.undo() fails :nothing_to_undo
+}
+
+test "a hint counts once, and can be followed" {
+  var game = peaceful_game()
+  game.ask_for_hint()
+  game.ask_for_hint()
+  game.follow_hint()
+  game.ask_for_hint()
+  expect game.is_won() and game.hints_taken == 1
+}
+
+test "a hint can't be followed once the lids have moved" {
+  var game = peaceful_game()
+  game.ask_for_hint()
+  if each(true, false) { game.lift(:amber) } else { game.undo() }
+  expect game.follow_hint() fails :no_hint_to_follow
+}
