@@ -1,0 +1,170 @@
+// The words that the player reads. Each text is whole lines, without the last line feed.
+import unicode
+import ./arrangement { Arrangement }
+import ./cupboard { Cupboard }
+import ./demands { Demand }
+import ./game { Game, Refusal }
+import ./kitchenware { Lid, Pair }
+
+pub fn board(game: Game) -> Text {
+  cupboard = game.puzzle.cupboard
+  [
+    "LIDS, and the containers that they fit, favorite first",
+    lid_table(cupboard, game.present),
+    "CONTAINERS, and the lids that fit them, favorite first",
+    container_table(cupboard, game.present),
+    "THE COOK DEMANDS",
+    checklist(game),
+    verdict(game),
+  ].join("\n")
+}
+
+fn indented_table(rows: [List<Text>]) -> Text {
+  unicode.format_table(rows, []).lines().map(line => "  {line}").join("\n")
+}
+
+fn marked(name: Str, is_partner: Bool) -> Text {
+  if is_partner { "[{name}]" } else { name }
+}
+
+fn lid_table(cupboard: Cupboard, present: Arrangement) -> Text {
+  indented_table(cupboard.lids.map((lid, ranking) => {
+    choices = ranking.map(choice => marked(choice.name, present.container_of(lid) == choice))
+    row: List<Text> = [
+      lid.name,
+      lid.qualities.map(quality => quality.name).join(", "),
+      choices.join(" "),
+    ]
+    row
+  }))
+}
+
+fn container_table(cupboard: Cupboard, present: Arrangement) -> Text {
+  indented_table(cupboard.containers.map((container, ranking) => {
+    choices = ranking.map(choice => marked(choice.name, present.lid_of(container) == choice))
+    row: List<Text> = [container.title, choices.join(" ")]
+    row
+  }))
+}
+
+fn checklist(game: Game) -> Text {
+  game.puzzle.demands
+    .map(demand => {
+      mark = if demand.is_met(game.puzzle.cupboard, game.present) { "x" } else { " " }
+      "  [{mark}] {demand_text(demand)}"
+    })
+    .join("\n")
+}
+
+fn demand_text(demand: Demand) -> Text {
+  match demand {
+    :covered(container, quality) =>
+      "Keep the {container.title} covered by something {quality.name}."
+    :apart(pair) =>
+      "Keep the {pair.lid.name} lid off the {pair.container.title}. They know what they did."
+    :pampered_lid(lid, top) => "The {lid.name} lid was a wedding present. Give it {favorites(top)}."
+    :pampered_container(container, top) =>
+      "The {container.title} has suffered enough. Give it {favorites(top)}."
+  }
+}
+
+fn favorites(top: Size) -> Text {
+  if top == 1 { "its first choice" } else { "one of its top {top}" }
+}
+
+fn verdict(game: Game) -> Text {
+  if game.is_won() {
+    help = if game.hints_taken == 0 {
+      "no hints"
+    } else {
+      game.hints_taken.with_noun("hint", "hints")
+    }
+
+    return "YOU WIN, with {help}! Nobody wants a divorce, and dinner is served."
+  }
+
+  elopements = game.puzzle.cupboard.elopements(game.present)
+  if elopements.is_empty() {
+    return "PEACE: nobody would elope. But the cook is still tapping a spoon."
+  }
+
+  if game.present.pairs.is_empty() {
+    return "ELOPING: everyone is single, so any two that fit would run off together."
+  }
+
+  "ELOPING, since both would be happier\n{scandals(elopements)}"
+}
+
+fn scandals(elopements: [Pair]) -> Text {
+  elopements
+    .group_by(pair => pair.lid)
+    .map((lid, pairs) => {
+      "  {lid.name} would {getaway(lid)} with {either(pairs.map(pair => pair.container.name))}."
+    })
+    .join("\n")
+}
+
+table getaway(lid: Lid) -> Str {
+  :amber   => "run off"
+  :bamboo  => "steam off"
+  :cork    => "pop out"
+  :dented  => "wobble off"
+  :elastic => "twang away"
+  :foil    => "rustle off"
+  :glass   => "slip away"
+  :hinged  => "flap away"
+  :iron    => "clank off"
+}
+
+fn either(names: [Str]) -> Text {
+  require names.size >= 1
+
+  last = names.size - 1
+  if last == 0 { names[last] } else { "{names[..last].join(", ")} or {names[last]}" }
+}
+
+pub fn hint_text(game: Game) -> Text {
+  hint = game.hint else return "You've already won. Don't touch anything."
+  match hint {
+    :nudge(pair) => """
+      HINT: make peace first. Try the {pair.lid.name} lid on the {pair.container.title}.
+      Type "follow", or "{pair.lid.name} {pair.container.name}".
+      """
+    :circle(pairs) => circle_text(game.puzzle.cupboard, game.present, pairs)
+  }
+}
+
+fn circle_text(cupboard: Cupboard, present: Arrangement, circle: [Pair]) -> Text {
+  exchanges = circle.map(pair => {
+    holder = present.lid_of(pair.container) else panic("a circle only has covered containers")
+    row: List<Text> = [pair.lid.name, "takes the {pair.container.title}", "from {holder.name}"]
+    row
+  })
+
+  lids_gain = cupboard.regrets(present.after(circle)).sum() < cupboard.regrets(present).sum()
+  mood = if lids_gain {
+    "The lids move up, the containers make do"
+  } else {
+    "The containers move up, the lids make do"
+  }
+
+  """
+    HINT: a circle of exchanges
+    {indented_table(exchanges)}
+    {mood}, and still nobody elopes.
+    Type "follow", or "swap {circle.map(pair => pair.lid.name).join(" ")}".
+    """
+}
+
+pub fn refusal_text(refusal: Refusal) -> Text {
+  match refusal {
+    :no_such_lid(lid) => "There's no {lid.name} lid in this cupboard."
+    :no_such_container(container) => "There's no {container.title} in this cupboard."
+    :misfit(pair) =>
+      "The {pair.lid.name} lid doesn't fit the {pair.container.title}, however hard you press."
+    :loose_lid(lid) => "The {lid.name} lid isn't on anything."
+    :repeated_lid(lid) => "The {lid.name} lid can only be in a circle once."
+    :nothing_to_undo => "There's nothing to undo."
+    :no_hint_to_follow => "Ask for a \"hint\" first."
+  }
+}
