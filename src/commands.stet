@@ -1,0 +1,98 @@
+// Reads what the player typed.
+import ./kitchenware { Container, Lid, Pair }
+import ./levels { Level }
+
+pub type Command =
+  | put(List<Pair>)
+  | exchange(List<Lid>)
+  | lift(Lid)
+  | clear
+  | undo
+  | hint
+  | follow
+  | look
+  | deal(Level?)
+  | next_level
+  | help
+  | quit
+
+pub table Mistake | message: Str {
+  not_understood  | `Name a lid and a container, as in "amber soup", or type "help".`
+  bad_swap        | `Name two or more lids, as in "swap amber cork".`
+  bad_lift        | `Name one lid, as in "lift amber".`
+  bad_level       | `The levels go from 1 to 6, as in "new 3".`
+}
+
+pub const help = """
+  Pair the lids with containers so that nobody elopes and the cook is satisfied.
+  A lid and a container elope if each ranks the other ahead of its [partner].
+  Anything that's single will take whatever fits. Something may be left over.
+
+    amber soup     put a lid on a container, leaving their old partners single
+    a s, c j       the same, by first letters, and several at once
+    swap a c f     each lid takes the next one's container, in a circle
+    lift amber     take a lid off
+    clear          take all the lids off
+    undo           take back a move
+    hint           show a step toward peace, or from there, a circle of exchanges
+    follow         do what the hint said
+    look           show the cupboard again
+    next           go on to the next level
+    new, new 3     open another cupboard, at this level or any from 1 to 6
+    help, quit
+  """
+
+pub fn parse(line: Str) -> Command {
+  plain = line.lower_ascii().replace(",", " ")
+  words = plain.words().filter(word => not is_filler(word))
+  match words {
+    [] | ["look"] => :look
+    ["clear"] => :clear
+    ["undo"] => :undo
+    ["hint"] => :hint
+    ["follow"] => :follow
+    ["next"] => :next_level
+    ["help"] | ["?"] => :help
+    ["quit"] | ["q"] | ["exit"] => :quit
+    ["new"] => :deal(none)
+    ["new", number] => :deal(level_named(number) else fail Mistake.bad_level)
+    ["lift", name] => :lift(lid_named(name) else fail Mistake.bad_lift)
+    ["lift", ..] => fail Mistake.bad_lift
+    ["swap", ..] => :exchange(parse_circle(words[1..]) else fail Mistake.bad_swap)
+    else => :put(parse_pairs(words) else fail Mistake.not_understood)
+  }
+}
+
+// Skipping these words lets the player write "put the amber lid on the soup tub".
+fn is_filler(word: Str) -> Bool {
+  word is "put" | "the" | "lid" | "on" | "and"
+    or Container.all.any(container => container.title == "{container.name} {word}")
+}
+
+fn lid_named(prefix: Str) -> Lid? { Lid.all.first_where(lid => lid.name.starts_with(prefix)) }
+
+fn container_named(prefix: Str) -> Container? {
+  Container.all.first_where(container => container.name.starts_with(prefix))
+}
+
+fn level_named(number: Str) -> Level? { Level.numbered(try number.to_int()) }
+
+fn pair_named(lid: Str, container: Str) -> Pair? {
+  Pair { lid: try lid_named(lid), container: try container_named(container) }
+}
+
+fn parse_pairs(words: [Str]) -> List<Pair>? {
+  var pairs = List<Pair>()
+  for names in words.chunks(2) {
+    [first, second] = names else return none
+    pairs.push(try (pair_named(first, second) else pair_named(second, first)))
+  }
+
+  pairs
+}
+
+fn parse_circle(words: [Str]) -> List<Lid>? {
+  var lids = List<Lid>()
+  for word in words { lids.push(try lid_named(word)) }
+  if lids.size >= 2 { lids } else { none }
+}
