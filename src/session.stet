@@ -1,0 +1,60 @@
+// A sitting at the cupboards: answers each command, and deals the next puzzle.
+import ./commands { Command }
+import ./game { Game }
+import ./levels { Level }
+import ./puzzle { Puzzle }
+import ./view
+
+pub type Session { level: Level, seed: Int, game: Game, pub readonly is_over: Bool = false }
+
+pub fn Session.new(level: Level, seed: Int) -> Session {
+  Session { level, seed, game: Game(Puzzle.deal(level, seed)) }
+}
+
+pub fn Session.welcome(self) -> Text { "THE LIDS WANT A DIVORCE\n\n{commands.help}\n\n{@screen()}" }
+
+pub fn Session.answer(edit self, line: Str) -> Text {
+  command = commands.parse(line) catch mistake { return mistake.message }
+  @obey(command) catch refusal { view.refusal_text(refusal) }
+}
+
+fn Session.obey(edit self, command: Command) -> Text {
+  match command {
+    :put(pairs) => @game.put(pairs)
+    :exchange(lids) => @game.exchange(lids)
+    :lift(lid) => @game.lift(lid)
+    :clear => @game.clear()
+    :undo => @game.undo()
+    :hint => {
+      @game.ask_for_hint()
+      return view.hint_text(@game)
+    }
+    :follow => @game.follow_hint()
+    :look => {}
+    :deal(level) => @deal(level else @level)
+    :next_level => @deal(@next_level() else @level)
+    :help => return commands.help
+    :quit => {
+      @is_over = true
+      return if @game.is_won() {
+        "You close the cupboard. Not a rattle."
+      } else {
+        "You close the cupboard. Something falls over inside."
+      }
+    }
+  }
+
+  @screen()
+}
+
+fn Session.next_level(self) -> Level? { Level.numbered(@level.number() + 1) }
+
+// Any other seed will do, so the largest is followed by the smallest.
+fn Session.deal(edit self, level: Level) { self = Session(level, @seed +% 1) }
+
+fn Session.screen(self) -> Text {
+  screen = "== Level {@level.number()}: {@level.title} (seed {@seed}) ==\n{view.board(@game)}"
+  if not @game.is_won() { return screen }
+  if @next_level() is some(next) { return "{screen}\nType \"next\" for {next.title}." }
+  "{screen}\nThat was the last level. Type \"new\" for another cupboard, or \"quit\"."
+}
