@@ -29,11 +29,15 @@ pub fn next_hint(puzzle: Puzzle, present: Arrangement) -> Hint? {
   :circle(step_toward_win(puzzle, present))
 }
 
+// Aims for the nearest peace. In a tie it avoids a winning one, so as not to give the answer away.
 fn step_toward_peace(puzzle: Puzzle, present: Arrangement) -> Pair {
-  missing =
-    puzzle.peaces.map(peace => peace.pairs.keys().filter(pair => not present.pairs.has(pair)))
-  fewest = missing.min_by(pairs => pairs.size) else panic("a puzzle has a peaceful arrangement")
-  fewest.first() else panic("no pair that fits can be added to a peaceful arrangement")
+  nearest = puzzle.peaces.min_by(peace => (new_pairs(present, peace).size, puzzle.is_won_by(peace)))
+    else panic("a puzzle has a peaceful arrangement")
+  new_pairs(present, nearest).first() else panic("no pair that fits can be added to a peace")
+}
+
+fn new_pairs(from: Arrangement, to: Arrangement) -> List<Pair> {
+  to.pairs.difference(from.pairs).keys()
 }
 
 // Returns the gentlest circle that gets closer to the nearest win. In the theory of stable
@@ -67,7 +71,7 @@ fn distance(cupboard: Cupboard, from: Arrangement, to: Arrangement) -> Int {
 // All peaceful arrangements leave the same things single, so two of them differ only by circles of
 // exchanges. Returns one of those, or none if they're the same.
 fn first_circle(from: Arrangement, to: Arrangement) -> List<Pair>? {
-  var pair = try to.pairs.keys().first_where(wanted => not from.pairs.has(wanted))
+  var pair = try new_pairs(from, to).first()
   var circle = List<Pair>()
   while not circle.has(pair) {
     circle.push(pair)

@@ -15,6 +15,13 @@ test "without peace, a hint builds on what the player has" {
     == :nudge(Pair { lid: :bamboo, container: :jam })
 }
 
+test "from an empty cupboard, nudges make peace and leave the puzzle to solve" {
+  puzzle = Puzzle.deal(:student, each(0..20))
+  var present = Arrangement()
+  while next_hint(puzzle, present) is some(:nudge(pair)) { present.put(pair) }
+  expect puzzle.cupboard.is_peaceful(present) and not puzzle.is_won_by(present)
+}
+
 test "a winner gets no hint" { expect next_hint(soup_puzzle(), compromise()) is none }
 
 // Each lid takes the next one's container, peace holds, and the lids all gain or all lose.
