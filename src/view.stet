@@ -4,6 +4,7 @@ import ./arrangement { Arrangement }
 import ./cupboard { Cupboard }
 import ./demands { Demand }
 import ./game { Game, Refusal }
+import ./gossip
 import ./kitchenware { Lid, Pair }
 
 pub fn board(game: Game) -> Text {
@@ -60,11 +61,11 @@ fn demand_text(demand: Demand) -> Text {
   match demand {
     :covered(container, quality) =>
       "Keep the {container.title} covered by something {quality.name}."
-    :apart(pair) =>
-      "Keep the {pair.lid.name} lid off the {pair.container.title}. They know what they did."
-    :pampered_lid(lid, top) => "The {lid.name} lid was a wedding present. Give it {favorites(top)}."
+    :apart(Pair { lid, container }) =>
+      "Keep the {lid.name} lid off the {container.title}. {gossip.offense(lid)}"
+    :pampered_lid(lid, top) => "Give the {lid.name} lid {favorites(top)}. {gossip.lid_plea(lid)}"
     :pampered_container(container, top) =>
-      "The {container.title} has suffered enough. Give it {favorites(top)}."
+      "Give the {container.title} {favorites(top)}. {gossip.container_plea(container)}"
   }
 }
 
@@ -99,21 +100,9 @@ fn scandals(elopements: [Pair]) -> Text {
   elopements
     .group_by(pair => pair.lid)
     .map((lid, pairs) => {
-      "  {lid.name} would {getaway(lid)} with {either(pairs.map(pair => pair.container.name))}."
+      "  {lid.name} would {gossip.getaway(lid)} with {either(pairs.map(pair => pair.container.name))}."
     })
     .join("\n")
-}
-
-table getaway(lid: Lid) -> Str {
-  :amber   => "run off"
-  :bamboo  => "steam off"
-  :cork    => "pop out"
-  :dented  => "wobble off"
-  :elastic => "twang away"
-  :foil    => "rustle off"
-  :glass   => "slip away"
-  :hinged  => "flap away"
-  :iron    => "clank off"
 }
 
 fn either(names: [Str]) -> Text {

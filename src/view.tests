@@ -46,3 +46,12 @@ test "a circle says who takes what from whom, and which side gains" {
   game.follow_hint()
   expect verdict(game).starts_with("YOU WIN, with 1 hint!")
 }
+
+expect demand_text(:apart(Pair { lid: :cork, container: :jam }))
+  == "Keep the cork lid off the jam jar. Last time it took pliers."
+
+expect demand_text(:pampered_lid(:glass, 1))
+  == "Give the glass lid its first choice. It was a wedding present."
+
+expect demand_text(:pampered_container(:rice, 3))
+  == "Give the rice pan one of its top 3. It's been burned before."
