@@ -1,10 +1,25 @@
 #!/bin/sh
-# Wins every level of the built program, $PROGRAM, by following its hints.
+# Plays the built program, $PROGRAM. It runs in an empty folder.
 set -eu
 
+# Following the hints wins every level.
 for level in 1 2 3 4 5 6; do
   for _ in $(seq 40); do printf 'hint\nfollow\n'; done > in
   echo quit >> in
   "$PROGRAM" --level "$level" --seed 1 < in > out
   grep -qF 'YOU WIN' out || { echo "level $level wasn't won"; exit 1; }
 done
+
+# Bytes that aren't text are only a mistake, and a huge line is only a move.
+{ printf '\377\376\n'; yes 'b s' | head -n 200000 | tr '\n' ','; echo; } | "$PROGRAM" --seed 1 > out
+grep -qF 'Name a lid and a container' out
+grep -qF '[soup]' out
+
+# Each answer arrives while the input is still open, even through a pipe.
+mkfifo typed shown
+timeout 60 "$PROGRAM" --seed 1 < typed > shown &
+exec 3> typed 4< shown
+echo undo >&3
+grep -qF 'nothing to undo' <&4
+echo quit >&3
+wait $!
