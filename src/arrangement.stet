@@ -63,9 +63,20 @@ pub fn Arrangement.lift(edit self, lid: Lid) {
   @pairs.retain(pair => pair.lid != lid)
 }
 
+spec fn has_no_rival(pair: Pair, others: [Pair]) -> Bool {
+  every other in others {
+    (other.lid == pair.lid) == (other.container == pair.container)
+  }
+}
+
 // Returns what this arrangement becomes when each pair is joined in turn.
 pub fn Arrangement.after(self, joined: [Pair]) -> Arrangement {
   claim every pair in result.pairs { @pairs.has(pair) or joined.has(pair) }
+  claim every pair: Pair {
+    if (@pairs.has(pair) or joined.has(pair)) and has_no_rival(pair, joined) {
+      result.pairs.has(pair)
+    }
+  }
 
   var next = copy self
   for pair in joined { next.put(pair) }

@@ -6,6 +6,13 @@ import ./kitchenware { Container, Lid, Pair }
 pub data Cupboard { lids: Map<Lid, List<Container>>, containers: Map<Container, List<Lid>> }
 
 pub fn Cupboard.fits(self, pair: Pair) -> Bool {
+  // Two things fit when each has ranked the other.
+  claim result
+    == ((any lid, ranking in @lids { lid == pair.lid and ranking.has(pair.container) })
+      and (any container, ranking in @containers {
+        container == pair.container and ranking.has(pair.lid)
+      }))
+
   @lids.get(pair.lid) is some(containers)
     and containers.has(pair.container)
     and @containers.get(pair.container) is some(lids)
