@@ -13,3 +13,19 @@
 5. Any peaceful arrangement that meets the cook's demands wins, and nothing else does.
 6. A hint's circle of exchanges never breaks the peace.
 7. If I keep following the hints, I win.
+
+## Other rules
+- Being single is worse than any partner that fits, so singles can elope. An arrangement may be peaceful with something left over, as at levels 3 to 5.
+- While no lid is on anything, one line says that all who fit would elope, in place of listing them.
+- A new pair leaves both old partners single.
+- The pairs on one line are one move, made from left to right. If any is refused, none is made.
+- A move that changes nothing isn't a step for `undo`.
+- A demand is for a kind of lid on a container, for a pair to be kept apart, or for something to get one of its top choices. Being single meets only the second kind.
+- Every cupboard has a soup tub, and everything in it has at least two choices.
+- Every demand matters: without it, some other peaceful arrangement would win. The peace that's best for the lids never wins, and nor does the one that's best for the containers.
+- In a hint's circle, either all of the lids move up their rankings, or all of the containers do.
+- A win says how many hints were taken. Asking twice without moving counts once, and `undo` doesn't give a hint back.
+- The player may keep moving after a win, and may go to any level without one.
+- `new` and `next` deal with the next seed, and can't be undone. At the last level, `next` stays there. A level and a seed always give the same cupboard.
+- Commands ignore case, any start of a name will do, and either partner may come first. An empty line shows the cupboard.
+- Nothing is saved. The game exits with 0 at `quit` or the end of its input, and with 2 for a wrong option or unreadable input.
