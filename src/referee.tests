@@ -1,6 +1,7 @@
 // Plays whole sessions, and judges each screen as a player would: from its printed rankings and
-// demands alone, by the words of the spec. The judging uses none of the game's code.
-import random
+// demands alone, by the words of the spec. It also keeps its own record of the moves that were
+// typed, which each screen has to match. The judging uses none of the game's code.
+import random { Rng }
 import ./levels { Level }
 import ./session { Session }
 
@@ -104,44 +105,215 @@ fn judge(screen: Str) {
   expect screen.contains("PEACE") == (eloping.is_empty() and not is_satisfied)
 }
 
-// Types the move that each hint spells out, until the screen says that it has won.
-fn win_by_hints(edit session: Session) {
+data Couple { lid: Text, container: Text }
+
+type Move = put(List<Couple>) | exchange(List<Text>) | lift(Text) | clear | undo | follow
+
+fn Move.typed(self) -> Text {
+  match self {
+    :put(couples) => couples.map(couple => "{couple.lid} {couple.container}").join(", ")
+    :exchange(lids) => "swap {lids.join(" ")}"
+    :lift(lid) => "lift {lid}"
+    :clear => "clear"
+    :undo => "undo"
+    :follow => "follow"
+  }
+}
+
+// What the game should look like, going by the help's words and by what has been typed.
+data Record {
+  opening: Text,  // the first screen
+  couples: Set<Couple> = Set(),
+  past: List<Set<Couple>> = [],
+  advice: List<Couple>? = none,  // what a hint has said since the last move
+  hints: Int = 0,
+}
+
+fn Record.container_of(self, lid: Str) -> Text? {
+  (try @couples.keys().first_where(couple => couple.lid == lid)).container
+}
+
+// Returns the couples after a move, or none if it should be refused.
+fn Record.outcome(self, move: Move) -> Set<Couple>? {
+  match move {
+    :put(joined) => {
+      lids = section(@opening, "LIDS").map(read_row)
+      var next = copy @couples
+      for new in joined {
+        if not lids.any(lid => lid.name == new.lid and lid.ranking.has(new.container)) {
+          return none
+        }
+
+        next.retain(couple => couple.lid != new.lid and couple.container != new.container)
+        next.add(new)
+      }
+
+      next
+    }
+    :exchange(lids) => {
+      if Set.of(lids).size < lids.size { return none }
+      var joined = List<Couple>()
+      for at, lid in lids {
+        joined.push(Couple { lid, container: try @container_of(lids.get(at + 1) else lids[0]) })
+      }
+
+      @outcome(:put(joined))
+    }
+    :lift(lid) => {
+      _ = try @container_of(lid)
+      @couples.filter(couple => couple.lid != lid)
+    }
+    :clear => Set<Couple>()
+    :undo => @past.last()
+    :follow => @outcome(:put(try @advice))
+  }
+}
+
+// The heading, the rankings and the demands, which no move may change.
+fn fixed_words(screen: Str) -> List<Text> {
+  rows = section(screen, "LIDS") + section(screen, "CONTAINERS")
+  var words = section(screen, "THE COOK").map(demand => "{demand[4..]}")
+  words.push(screen.lines()[0])
+  for word in rows.join(" ").words() { words.push(word.trim_chars(ascii_set("[]"))) }
+  words
+}
+
+fn Record.compare(self, screen: Str) {
+  judge(screen)
+  expect fixed_words(screen) == fixed_words(@opening)
+  shown = section(screen, "LIDS")
+    .map(read_row)
+    .filter_map(lid => Couple { lid: lid.name, container: try lid.partner })
+  expect Set.of(shown) == @couples
+  if screen.contains("YOU WIN") {
+    expect screen.contains(match @hints {
+      0 => "with no hints!"
+      1 => "with 1 hint!"
+      else => "with {@hints} hints!"
+    })
+  }
+}
+
+// Types a move, and expects just that move to be made, or nothing at all if it's refused.
+fn Record.play(edit self, edit session: Session, move: Move) {
+  answer = session.answer(move.typed())
+  next = @outcome(move) else {
+    judge(answer)
+    expect answer.lines().size == 1
+    @compare(session.answer("look"))
+    return
+  }
+
+  if next != @couples {
+    if move is :undo { _ = @past.pop() } else { @past.push(@couples) }
+    @couples = next
+    @advice = none
+  }
+
+  @compare(answer)
+}
+
+// Judges the words of a circle, and returns the couples that it would make.
+fn read_circle(hint: Str, screen: Str) -> List<Couple> {
+  rows = (section(screen, "LIDS") + section(screen, "CONTAINERS")).map(read_row)
+  section(hint, "HINT").map(line => {
+    [lid, "takes", "the", container, _, "from", holder] =
+      line.words().list() else panic("unknown exchange: {line}")
+    expect named(rows, container).partner == holder
+    expect named(rows, lid).wants(named(rows, container)) == hint.contains("The lids move up")
+    expect named(rows, container).wants(named(rows, lid)) == hint.contains("The containers move up")
+    Couple { lid, container }
+  })
+}
+
+// Asks for a hint and judges it. Returns the move that it spells out, or none after a win.
+fn Record.ask(edit self, edit session: Session) -> Move? {
+  screen = session.answer("look")
+  hint = session.answer("hint")
+  judge(hint)
+  expect session.answer("look") == screen
+  expect hint.starts_with("You've already won") == screen.contains("YOU WIN")
+  if screen.contains("YOU WIN") { return none }
+
+  var advice = List<Couple>(), move = Move.follow
+  if screen.contains("PEACE") {
+    advice = read_circle(hint, screen)
+    expect advice.size >= 2
+    move = :exchange(advice.map(couple => couple.lid))
+  } else {
+    [_, "make", "peace", "first.", "Try", "the", lid, "lid", "on", "the", container, ..] =
+      hint.words().list() else panic("unknown hint: {hint}")
+    advice = [Couple { lid, container }]
+    move = :put(advice)
+  }
+
+  // What it says to type does what it describes, and that's a real move.
+  expect hint.ends_with("Type \"follow\", or \"{move.typed()}\".")
+  expect @outcome(move) is some(next) and next != @couples and @outcome(:put(advice)) == next
+  if @advice is some(earlier) { expect advice == earlier } else { @hints += 1 }
+  @advice = advice
+  move
+}
+
+// Takes each hint, by `follow` or by the move that it spells out, until the screen shows a win.
+fn Record.win_by_hints(edit self, edit session: Session, edit rng: Rng) {
   for _ in 0..100 {
-    hint = session.answer("hint")
-    judge(hint)
-    if hint.starts_with("You've already won") { break }
-    screen = session.answer(hint.split('"').list()[3])
-    judge(screen)
-    if hint.contains("circle") { expect not screen.contains("ELOPING") }
+    move = @ask(edit session) else break
+    @play(edit session, if rng.chance(0.5) { move } else { :follow })
+    if move is :exchange(_) { expect not session.answer("look").contains("ELOPING") }
   }
 
   expect session.answer("look").contains("YOU WIN")
 }
 
-test "every screen is right, through random play and then hints" {
-  set_time_limit(120s)
-  seed = each(0..10)
-  var session = Session(each(Level.all), seed), rng = random.new(seed)
-  lids = section(session.answer("look"), "LIDS").map(read_row)
+// Most of these fit. The rest name things that may not, or may not be in the cupboard.
+fn random_couple(lids: [Row], edit rng: Rng) -> Couple {
+  lid = lids[rng.below(lids.size)]
+  container = lid.ranking[rng.below(lid.ranking.size)]
+  match rng.below(12) {
+    0 => Couple { lid: lid.name, container: "tea" }
+    1 => Couple { lid: "iron", container }
+    else => Couple { lid: lid.name, container }
+  }
+}
+
+fn random_move(lids: [Row], edit rng: Rng) -> Move {
+  couples = List.filled_by(rng.between(2, 3), _ => random_couple(lids, edit rng))
+  match rng.below(20) {
+    0..=5 => :put(couples[..1])
+    6..=8 => :put(couples)
+    9..=11 => :exchange(couples.map(couple => couple.lid))
+    12 | 13 => :lift(couples[0].lid)
+    14..=16 => :undo
+    17 | 18 => :follow
+    else => :clear
+  }
+}
+
+fn play_at_random(level: Level, seed: Int) {
+  var session = Session(level, seed), rng = random.new(seed)
+  var record = Record { opening: session.answer("look") }
+  lids = section(record.opening, "LIDS").map(read_row)
   for _ in 0..3 {
     for _ in 0..30 {
-      [lid, other] = rng.sample(lids, 2) else panic("a cupboard has two lids")
-      pairing = "{lid.name} {lid.ranking[rng.below(lid.ranking.size)]}"
-      others: List<Text> = [
-        "swap {lid.name} {other.name}",
-        "lift {lid.name}",
-        "{lid.name} tea",
-        "undo",
-        "hint",
-        "follow",
-      ]
-      judge(session.answer(if rng.chance(0.5) { pairing } else { others[rng.below(others.size)] }))
+      while rng.chance(0.15) { _ = record.ask(edit session) }
+      if rng.chance(0.1) {
+        judge(session.answer(if rng.chance(0.5) { "help" } else { "lift" }))
+      }
+
+      record.play(edit session, random_move(lids, edit rng))
     }
 
-    win_by_hints(edit session)
+    record.win_by_hints(edit session, edit rng)
   }
 
-  judge(session.answer("clear"))
+  record.play(edit session, :clear)
+  for _ in 0..=record.past.size { record.play(edit session, :undo) }
+}
+
+test "every screen is right, through random play and then hints" {
+  set_time_limit(120s)
+  play_at_random(each(Level.all), each(0..10))
 }
 
 test "any lines at all get an answer" (lines: List<Text>) {
