@@ -69,8 +69,20 @@ spec fn has_no_rival(pair: Pair, others: [Pair]) -> Bool {
   }
 }
 
+// Whether a pair is together once the others have been joined, from left to right. The last of
+// them that names its lid or its container decides.
+pub spec fn Arrangement.has_after(self, joined: [Pair], pair: Pair) -> Bool {
+  claim if result { @pairs.has(pair) or joined.has(pair) }
+  claim if (@pairs.has(pair) or joined.has(pair)) and has_no_rival(pair, joined) { result }
+
+  last = joined.last() else return @pairs.has(pair)
+  if last.lid == pair.lid or last.container == pair.container { return last == pair }
+  @has_after(joined[..joined.size - 1], pair)
+}
+
 // Returns what this arrangement becomes when each pair is joined in turn.
 pub fn Arrangement.after(self, joined: [Pair]) -> Arrangement {
+  claim every pair: Pair { result.pairs.has(pair) == @has_after(joined, pair) }
   claim every pair in result.pairs { @pairs.has(pair) or joined.has(pair) }
   claim every pair: Pair {
     if (@pairs.has(pair) or joined.has(pair)) and has_no_rival(pair, joined) {
@@ -79,17 +91,49 @@ pub fn Arrangement.after(self, joined: [Pair]) -> Arrangement {
   }
 
   var next = copy self
-  for pair in joined { next.put(pair) }
+  for at, pair in joined {
+    invariant every other: Pair { next.pairs.has(other) == @has_after(joined[..at], other) }
+
+    next.put(pair)
+  }
+
   next
 }
 
 pub fn Arrangement.of(pairs: [Pair]) -> Arrangement { Arrangement().after(pairs) }
 
+// The place after `at` in a circle.
+pub spec fn following(at: Int, size: Int) -> Int {
+  if at + 1 < size { at + 1 } else { 0 }
+}
+
 // Returns the new pairs when each lid takes the next one's container, and the last takes the
 // first's.
 pub fn exchanged(circle: [Pair]) -> List<Pair> {
+  claim result.size == circle.size
+  claim every at in 0..circle.size {
+    result[at].lid == circle[at].lid
+      and result[at].container == circle[following(at, circle.size)].container
+  }
+
   List.filled_by(circle.size, at => Pair {
     lid: circle[at].lid,
     container: circle[(at + 1) % circle.size].container,
   })
+}
+
+pub proof fn exchange_moves_only_the_circle(before: Arrangement, circle: [Pair], joined: [Pair]) {
+  require joined.size == circle.size
+  require every pair in circle { before.pairs.has(pair) }
+  require circle.all_distinct(pair => pair.lid)
+  require every at in 0..circle.size {
+    joined[at].lid == circle[at].lid
+      and joined[at].container == circle[following(at, circle.size)].container
+  }
+
+  claim every pair in joined { before.has_after(joined, pair) }
+  claim every pair in before.pairs { circle.has(pair) or before.has_after(joined, pair) }
+
+  prove every pair in joined { has_no_rival(pair, joined) }
+  prove every pair in before.pairs { circle.has(pair) or has_no_rival(pair, joined) }
 }

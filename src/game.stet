@@ -1,5 +1,7 @@
 // One puzzle in play: the player's moves, and the hints that they've seen.
-import ./arrangement { Arrangement, exchanged }
+part moves
+
+import ./arrangement { Arrangement, exchanged, following }
 import ./cupboard { Cupboard }
 import ./demands { is_solution }
 import ./hints { Hint, next_hint }
@@ -29,8 +31,14 @@ pub type Game {
   // A lid only ever sits on a container that it fits.
   claim all_fit(@puzzle.cupboard, @present)
   claim every earlier in @past { all_fit(@puzzle.cupboard, earlier) }
+  // A hint is never left over from another arrangement.
+  claim if @hint is not none { @hint == next_hint(@puzzle, @present) }
 
-pub fn Game.new(take puzzle: Puzzle) -> Game { Game { puzzle } }
+pub fn Game.new(take puzzle: Puzzle) -> Game {
+  claim result.is_fresh() and identical(result.puzzle, old puzzle)
+
+  Game { puzzle }
+}
 
 pub fn Game.is_won(self) -> Bool {
   claim result == is_solution(@puzzle.cupboard, @puzzle.demands, @present)
@@ -40,8 +48,8 @@ pub fn Game.is_won(self) -> Bool {
 
 // Joins all of the pairs in one move, or none of them.
 pub fn Game.put(edit self, pairs: [Pair]) {
-  claim succeeds == every pair in pairs { (old @puzzle).cupboard.fits(pair) }
-  claim if fails { identical(self, old self) }
+  claim succeeds == (old self).can_put(pairs)
+  claim if succeeds { @has_put(old self, pairs) } else { identical(self, old self) }
 
   for pair in pairs { check_fit(@puzzle.cupboard, pair) }
   @move_to(@present.after(pairs))
@@ -55,38 +63,65 @@ fn check_fit(cupboard: Cupboard, pair: Pair) {
 
 // Each lid takes the next one's container, and the last takes the first's.
 pub fn Game.exchange(edit self, lids: [Lid]) {
+  claim succeeds == (old self).can_exchange(lids)
+  claim if succeeds { @has_exchanged(old self, lids) } else { identical(self, old self) }
+
   var circle = List<Pair>()
-  for lid in lids {
+  for done, lid in lids {
+    invariant circle.size == done
+    invariant every at in 0..done {
+      circle[at].lid == lids[at] and @present.pairs.has(circle[at])
+    }
+
+    invariant every at in 0..done { not lids[..at].has(lids[at]) }
+
+    prove following(if done == 0 { lids.size - 1 } else { done - 1 }, lids.size) == done
     pair = @pair_of(lid)
     if circle.has(pair) { fail Refusal.repeated_lid(lid) }
     circle.push(pair)
   }
 
+  proof arrangement.exchange_moves_only_the_circle(@present, circle, exchanged(circle))
   @put(exchanged(circle))
 }
 
 pub fn Game.lift(edit self, lid: Lid) {
+  claim succeeds == (old self).can_lift(lid)
+  claim if succeeds { @has_lifted(old self, lid) } else { identical(self, old self) }
+
   _ = @pair_of(lid)
   var next = copy @present
   next.lift(lid)
   @move_to(next)
 }
 
-pub fn Game.clear(edit self) { @move_to(Arrangement()) }
+pub fn Game.clear(edit self) {
+  claim @has_cleared(old self)
+
+  @move_to(Arrangement())
+}
 
 pub fn Game.undo(edit self) {
+  claim fails == (old @past).is_empty()
+  claim if succeeds { @has_undone(old self) } else { identical(self, old self) }
+
   @present = @past.pop() else fail Refusal.nothing_to_undo
   @hint = none
 }
 
 // Asking again before the next move doesn't count as another hint.
 pub fn Game.ask_for_hint(edit self) {
+  claim @has_hinted(old self)
+
   if @hint is not none { return }
   @hint = next_hint(@puzzle, @present)
   if @hint is not none { @hints_taken += 1 }
 }
 
 pub fn Game.follow_hint(edit self) {
+  claim succeeds == (old @hint is some(shown) and (old self).can_put(shown.pairs()))
+  claim if succeeds { @has_followed(old self) } else { identical(self, old self) }
+
   hint = @hint else fail Refusal.no_hint_to_follow
   @put(hint.pairs())
 }
@@ -98,6 +133,7 @@ fn Game.pair_of(self, lid: Lid) -> Pair {
 
 fn Game.move_to(edit self, take next: Arrangement) {
   proved require all_fit(@puzzle.cupboard, next)
+  claim @present == old next and @is_one_move_from(old self)
 
   if next == @present { return }
   @past.push(replace(edit @present, next))

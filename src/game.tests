@@ -61,3 +61,14 @@ test "a hint can't be followed once the lids have moved" {
   if each(true, false) { game.lift(:amber) } else { game.undo() }
   expect game.follow_hint() fails :no_hint_to_follow
 }
+
+test "each new hint counts, and undo doesn't give one back" {
+  var game = Game(soup_puzzle())
+  game.ask_for_hint()
+  game.follow_hint()
+  game.ask_for_hint()
+  game.undo()
+  expect game.hints_taken == 2
+  game.ask_for_hint()
+  expect game.hints_taken == 3
+}

@@ -13,12 +13,51 @@ pub fn Session.new(level: Level, seed: Int) -> Session {
 
 pub fn Session.welcome(self) -> Text { "THE LIDS WANT A DIVORCE\n\n{commands.help}\n\n{@screen()}" }
 
+spec fn Session.allows(self, command: Command) -> Bool {
+  match command {
+    :put(pairs) => @game.can_put(pairs)
+    :exchange(lids) => @game.can_exchange(lids)
+    :lift(lid) => @game.can_lift(lid)
+    :undo => not @game.past.is_empty()
+    :follow => @game.hint is some(hint) and @game.can_put(hint.pairs())
+    :clear | :hint | :look | :deal(_) | :next_level | :help | :quit => true
+  }
+}
+
+spec fn Session.has_obeyed(self, before: Session, command: Command) -> Bool {
+  match command {
+    :put(pairs) => @game.has_put(before.game, pairs)
+    :exchange(lids) => @game.has_exchanged(before.game, lids)
+    :lift(lid) => @game.has_lifted(before.game, lid)
+    :clear => @game.has_cleared(before.game)
+    :undo => @game.has_undone(before.game)
+    :hint => @game.has_hinted(before.game)
+    :follow => @game.has_followed(before.game)
+    :deal(_) | :next_level => @game.is_fresh()
+    :look | :help | :quit => identical(@game, before.game)
+  }
+}
+
 pub fn Session.answer(edit self, line: Str) -> Text {
+  // The move that was read is the move that's made. Any other line changes nothing.
+  claim if commands.parse(line) returns command {
+    if (old self).allows(command) {
+      @has_obeyed(old self, command)
+    } else {
+      identical(self, old self)
+    }
+  }
+
+  claim if commands.parse(line) fails { identical(self, old self) }
+
   command = commands.parse(line) catch mistake { return mistake.message }
   @obey(command) catch refusal { view.refusal_text(refusal) }
 }
 
 fn Session.obey(edit self, command: Command) -> Text {
+  claim succeeds == (old self).allows(command)
+  claim if succeeds { @has_obeyed(old self, command) } else { identical(self, old self) }
+
   match command {
     :put(pairs) => @game.put(pairs)
     :exchange(lids) => @game.exchange(lids)

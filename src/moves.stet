@@ -1,0 +1,79 @@
+// When each move is allowed, and what it does. The game's and the session's claims use these.
+part of game
+
+pub spec fn Game.is_fresh(self) -> Bool {
+  @present.pairs.is_empty() and @past.is_empty() and @hint is none and @hints_taken == 0
+}
+
+// Whatever the move was, it's one step for `undo`, or none if it changed nothing.
+spec fn Game.is_one_move_from(self, before: Game) -> Bool {
+  if @present == before.present { return identical(self, before) }
+  identical(@puzzle, before.puzzle)
+    and identical(@past, before.past + [before.present])
+    and @hint is none
+    and @hints_taken == before.hints_taken
+}
+
+pub spec fn Game.can_put(self, pairs: [Pair]) -> Bool {
+  every pair in pairs { @puzzle.cupboard.fits(pair) }
+}
+
+pub spec fn Game.has_put(self, before: Game, pairs: [Pair]) -> Bool {
+  @is_one_move_from(before) and every pair: Pair {
+    @present.pairs.has(pair) == before.present.has_after(pairs, pair)
+  }
+}
+
+pub spec fn Game.can_exchange(self, lids: [Lid]) -> Bool {
+  every at in 0..lids.size {
+    not lids[..at].has(lids[at])
+      and @present.container_of(lids[following(at, lids.size)]) is some(container)
+      and @puzzle.cupboard.fits(Pair { lid: lids[at], container })
+  }
+}
+
+pub spec fn Game.has_exchanged(self, before: Game, lids: [Lid]) -> Bool {
+  @is_one_move_from(before)
+    and (every at in 0..lids.size {
+      @present.container_of(lids[at]) == before.present.container_of(lids[following(at, lids.size)])
+    })
+    and every pair: Pair {
+      lids.has(pair.lid) or @present.pairs.has(pair) == before.present.pairs.has(pair)
+    }
+}
+
+pub spec fn Game.can_lift(self, lid: Lid) -> Bool {
+  any pair in @present.pairs { pair.lid == lid }
+}
+
+pub spec fn Game.has_lifted(self, before: Game, lid: Lid) -> Bool {
+  @is_one_move_from(before) and every pair: Pair {
+    @present.pairs.has(pair) == (before.present.pairs.has(pair) and pair.lid != lid)
+  }
+}
+
+pub spec fn Game.has_cleared(self, before: Game) -> Bool {
+  @is_one_move_from(before) and @present.pairs.is_empty()
+}
+
+pub spec fn Game.has_undone(self, before: Game) -> Bool {
+  identical(@puzzle, before.puzzle)
+    and identical(@past + [@present], before.past)
+    and @hint is none
+    and @hints_taken == before.hints_taken
+}
+
+// A hint moves nothing, and counts only if it's new.
+pub spec fn Game.has_hinted(self, before: Game) -> Bool {
+  identical((@puzzle, @present, @past), (before.puzzle, before.present, before.past))
+    and (@hint is none) == is_solution(@puzzle.cupboard, @puzzle.demands, @present)
+    and @hints_taken == before.hints_taken + Int(before.hint is none and @hint is not none)
+}
+
+pub spec fn Game.has_followed(self, before: Game) -> Bool {
+  match before.hint {
+    some(:nudge(pair)) => @has_put(before, [pair])
+    some(:circle(pairs)) => @has_put(before, pairs)
+    none => false
+  }
+}
