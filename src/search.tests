@@ -1,4 +1,6 @@
 import ./fixtures { Pick, arranged, love_triangle, random_cupboard, spare_lid }
+import ./levels { Level }
+import ./puzzle { Puzzle }
 
 fn expect_finds(cupboard: Cupboard, expected: [Arrangement]) {
   found = peaceful_arrangements(cupboard)
@@ -34,4 +36,25 @@ expect every_arrangement(random_cupboard(0, [])).size == 209
 test "matches trying every arrangement" (seed: Int, misfits: List<(Pick, Pick)>) {
   cupboard = random_cupboard(seed, misfits)
   expect_finds(cupboard, every_arrangement(cupboard).filter(tried => cupboard.is_peaceful(tried)))
+}
+
+// Tries every way to add some of the pairs, without holding them all at once.
+fn peaces_among(cupboard: Cupboard, chosen: Arrangement, pairs: [Pair]) -> List<Arrangement> {
+  pair = pairs.first() else {
+    has_lovers = cupboard.lids.any((lid, ranking) => {
+      ranking.any(container => cupboard.would_elope(chosen, Pair { lid, container }))
+    })
+
+    return if has_lovers { [] } else { [copy chosen] }
+  }
+
+  free = pairs.filter(other => other.lid != pair.lid and other.container != pair.container)
+  peaces_among(cupboard, chosen, pairs[1..]) + peaces_among(cupboard, chosen.after([pair]), free)
+}
+
+test "matches trying every arrangement of a dealt cupboard, at each level" {
+  set_time_limit(120s)
+  cupboard = Puzzle.deal(each(Level.all), each(0..3)).cupboard
+  fitting = kitchenware.all_pairs().filter(pair => cupboard.fits(pair))
+  expect_finds(cupboard, peaces_among(cupboard, Arrangement(), fitting))
 }
