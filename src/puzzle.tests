@@ -1,4 +1,5 @@
 import ./fixtures { love_triangle, spare_lid }
+import ./kitchenware { Pair }
 
 test "demands that no peaceful arrangement meets don't make a puzzle" {
   expect Puzzle.of(spare_lid(), [:covered(:soup, :heatproof)]) is none
@@ -15,4 +16,59 @@ test "a deal suits its level, and has one or two solutions" {
 test "a seed decides the deal" {
   expect Puzzle.deal(:office, 7) == Puzzle.deal(:office, 7)
   expect Puzzle.deal(:office, 7) != Puzzle.deal(:office, 8)
+}
+
+fn place<T: Equal + Copy>(ranking: [T], partner: T?) -> Int {
+  ranking.find_where(choice => partner == choice) else ranking.size
+}
+
+fn is_best_for_lids(puzzle: Puzzle, best: Arrangement) -> Bool {
+  puzzle.peaces.all(other => puzzle.cupboard.lids.all((lid, ranking) => {
+    place(ranking, best.container_of(lid)) <= place(ranking, other.container_of(lid))
+  }))
+}
+
+fn is_best_for_containers(puzzle: Puzzle, best: Arrangement) -> Bool {
+  puzzle.peaces.all(other => puzzle.cupboard.containers.all((container, ranking) => {
+    place(ranking, best.lid_of(container)) <= place(ranking, other.lid_of(container))
+  }))
+}
+
+// The promises of NOTES.md, in their own words and without the cook's code.
+fn expect_fair_deal(level: Level, seed: Int) {
+  puzzle = Puzzle.deal(level, seed)
+  cupboard = puzzle.cupboard
+  expect cupboard.lids.size == level.lids and cupboard.containers.size == level.containers
+  expect puzzle.demands.size == level.demands and puzzle.peaces.size >= level.peaces
+  expect cupboard.containers.has(:soup)
+
+  fitting = kitchenware.all_pairs().filter(pair => cupboard.fits(pair))
+  for lid, ranking in cupboard.lids {
+    expect 2 <= ranking.size == fitting.count(pair => pair.lid == lid)
+  }
+
+  for container, ranking in cupboard.containers {
+    expect 2 <= ranking.size == fitting.count(pair => pair.container == container)
+  }
+
+  solutions = puzzle.peaces.filter(peace => puzzle.is_won_by(peace))
+  losers = puzzle.peaces.filter(peace => not puzzle.is_won_by(peace))
+  expect solutions.size is 1 | 2
+  expect losers.any(loser => is_best_for_lids(puzzle, loser))
+  expect losers.any(loser => is_best_for_containers(puzzle, loser))
+  for demand in puzzle.demands {
+    expect losers.any(
+      loser => puzzle.demands.filter(other => not other.is_met(cupboard, loser)) == [demand]
+    )
+  }
+}
+
+test "the first deals of each level keep their promises" {
+  set_time_limit(120s)
+  expect_fair_deal(each(Level.all), each(0..50))
+}
+
+test "any deal keeps its promises" (level: Level, seed: Int) {
+  set_time_limit(120s)
+  expect_fair_deal(level, seed)
 }

@@ -15,6 +15,11 @@ done
 grep -qF 'Name a lid and a container' out
 grep -qF '[soup]' out
 
+# Input that can't be read, such as a folder, exits with 2.
+code=0
+"$PROGRAM" --seed 1 < . > out 2> err || code=$?
+[ "$code" = 2 ] || { echo "unreadable input exited with $code"; exit 1; }
+
 # Each answer arrives while the input is still open, even through a pipe.
 mkfifo typed shown
 timeout 60 "$PROGRAM" --seed 1 < typed > shown &
