@@ -1,4 +1,6 @@
 // Who fits whom, who prefers whom, and who would run off together.
+part proofs/cupboard
+
 import ./arrangement { Arrangement }
 import ./kitchenware { Container, Lid, Pair }
 
@@ -82,8 +84,44 @@ pub fn Cupboard.is_peaceful(self, arrangement: Arrangement) -> Bool {
   arrangement.pairs.all(pair => @fits(pair)) and @elopements(arrangement).is_empty()
 }
 
+// How many in the ranking are better than this partner, or than none.
+spec fn regret<T: Exact>(ranking: [T], partner: T?) -> Int {
+  claim 0 <= result <= ranking.size
+
+  present = partner else return ranking.size
+  ranking.count(choice => ranks_above(ranking, choice, present))
+}
+
+pub spec fn Cupboard.lid_regret(self, lid: Lid, partner: Container?) -> Int {
+  opaque
+  if @lids.get(lid) is some(ranking) { regret(ranking, partner) } else { 0 }
+}
+
+pub spec fn Cupboard.container_regret(self, container: Container, partner: Lid?) -> Int {
+  opaque
+  if @containers.get(container) is some(ranking) { regret(ranking, partner) } else { 0 }
+}
+
+// How many places a lid moves up its ranking. It's negative for a move down.
+pub spec fn Cupboard.lid_gain(self, lid: Lid, from: Arrangement, to: Arrangement) -> Int {
+  @lid_regret(lid, from.container_of(lid)) - @lid_regret(lid, to.container_of(lid))
+}
+
+pub spec fn Cupboard.container_gain(
+  self,
+  container: Container,
+  from: Arrangement,
+  to: Arrangement,
+) -> Int {
+  @container_regret(container, from.lid_of(container))
+    - @container_regret(container, to.lid_of(container))
+}
+
 // For each lid, how many containers it would rather be on.
 pub fn Cupboard.regrets(self, arrangement: Arrangement) -> List<Int> {
+  claim result
+    == @lids.entry_list().map(entry => @lid_regret(entry.key, arrangement.container_of(entry.key)))
+
   @lids.map((lid, ranking) => {
     partner = arrangement.container_of(lid)
     Int(ranking.count(container => prefers(ranking, container, partner)))

@@ -5,7 +5,7 @@ import ./cook
 import ./cupboard { Cupboard }
 import ./demands { Demand, is_solution, wins }
 import ./levels { Level }
-import ./search { peaceful_arrangements }
+import ./search { lists_every_peace, peaceful_arrangements }
 import ./stocking
 
 pub type Puzzle {
@@ -15,9 +15,16 @@ pub type Puzzle {
 }
   // Every puzzle can be won.
   claim any peace in @peaces { is_solution(@cupboard, @demands, peace) }
+  claim lists_every_peace(@cupboard, @peaces)
 
 // Returns none if there's no way to win.
 pub fn Puzzle.of(cupboard: Cupboard, demands: [Demand]) -> Puzzle? {
+  claim (result is none) == every tried: Arrangement { not is_solution(cupboard, demands, tried) }
+  claim if result is some(puzzle) {
+    identical((puzzle.cupboard, puzzle.peaces), (cupboard, peaceful_arrangements(cupboard)))
+      and puzzle.demands == demands
+  }
+
   peaces = peaceful_arrangements(cupboard)
   if not peaces.any(peace => wins(cupboard, demands, peace)) { return none }
   Puzzle { cupboard, demands, peaces }
@@ -25,6 +32,11 @@ pub fn Puzzle.of(cupboard: Cupboard, demands: [Demand]) -> Puzzle? {
 
 // The same level and seed always give the same puzzle.
 pub fn Puzzle.deal(level: Level, seed: Int) -> Puzzle {
+  claim cook.is_a_challenge(result.cupboard, result.peaces, result.demands)
+  claim result.demands.size == level.demands and result.peaces.size >= level.peaces
+  claim every _, ranking in result.cupboard.lids { ranking.size >= 2 }
+  claim every _, ranking in result.cupboard.containers { ranking.size >= 2 }
+
   var rng = random.stream(seed, level.number())
   loop {
     cupboard = stocking.stock(level, edit rng)

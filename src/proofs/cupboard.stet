@@ -1,0 +1,116 @@
+// Lemmas that restate preferences as numbers.
+part of cupboard
+
+proof fn counts_fewer<T: Exact>(items: [T], narrow: fn(T) -> Bool, wide: fn(T) -> Bool) {
+  require every item in items { not narrow(item) or wide(item) }
+
+  claim items.count(narrow) <= items.count(wide)
+  claim if any item in items { wide(item) and not narrow(item) } {
+    items.count(narrow) < items.count(wide)
+  }
+
+  if items.size > 0 { counts_fewer(items[..items.size - 1], narrow, wide) }
+}
+
+spec fn place_of<T: Exact>(ranking: [T], choice: T) -> Int {
+  ranking.find_where(other => other == choice) else ranking.size
+}
+
+proof fn ranks_by_place<T: Exact>(ranking: [T], suitor: T, partner: T) {
+  claim ranks_above(ranking, suitor, partner)
+    == (place_of(ranking, suitor) < place_of(ranking, partner))
+}
+
+proof fn ranks_by_regret<T: Exact>(ranking: [T], a: T, b: T) {
+  claim ranks_above(ranking, a, b) == (regret(ranking, a) < regret(ranking, b))
+  claim if ranking.has(a) and regret(ranking, a) == regret(ranking, b) { a == b }
+
+  ranks_by_place(ranking, a, b)
+  prove every choice in ranking {
+    ranks_above(ranking, choice, a) == (place_of(ranking, choice) < place_of(ranking, a))
+      and ranks_above(ranking, choice, b) == (place_of(ranking, choice) < place_of(ranking, b))
+  } by {
+    ranks_by_place(ranking, choice, a)
+    ranks_by_place(ranking, choice, b)
+  }
+
+  if place_of(ranking, a) < place_of(ranking, b) {
+    counts_fewer(
+      ranking,
+      choice => ranks_above(ranking, choice, a),
+      choice => ranks_above(ranking, choice, b),
+    )
+  } else {
+    counts_fewer(
+      ranking,
+      choice => ranks_above(ranking, choice, b),
+      choice => ranks_above(ranking, choice, a),
+    )
+  }
+}
+
+proof fn beats_being_alone<T: Exact>(ranking: [T], suitor: T) {
+  claim ranking.has(suitor) == (regret(ranking, suitor) < ranking.size)
+}
+
+pub proof fn fits_by_regret(cupboard: Cupboard, pair: Pair) {
+  claim cupboard.fits(pair)
+    == (cupboard.lid_regret(pair.lid, pair.container) < cupboard.lid_regret(pair.lid, none)
+      and cupboard.container_regret(pair.container, pair.lid)
+        < cupboard.container_regret(pair.container, none))
+
+  if cupboard.lids.get(pair.lid) is some(ranking) { beats_being_alone(ranking, pair.container) }
+  if cupboard.containers.get(pair.container) is some(ranking) {
+    beats_being_alone(ranking, pair.lid)
+  }
+}
+
+// A new pair that fits changes the lot of both partners, and they would elope if both gain.
+pub proof fn elopes_by_gain(cupboard: Cupboard, from: Arrangement, to: Arrangement, pair: Pair) {
+  require cupboard.fits(pair), to.pairs.has(pair), not from.pairs.has(pair)
+
+  claim cupboard.lid_gain(pair.lid, from, to) != 0
+  claim cupboard.container_gain(pair.container, from, to) != 0
+  claim cupboard.prefer_each_other(from, pair)
+    == (cupboard.lid_gain(pair.lid, from, to) > 0
+      and cupboard.container_gain(pair.container, from, to) > 0)
+
+  fits_by_regret(cupboard, pair)
+  if cupboard.lids.get(pair.lid) is some(ranking) and from.container_of(pair.lid) is some(partner) {
+    ranks_by_regret(ranking, pair.container, partner)
+  }
+
+  if cupboard.containers.get(pair.container) is some(ranking)
+      and from.lid_of(pair.container) is some(partner) {
+    ranks_by_regret(ranking, pair.lid, partner)
+  }
+}
+
+// From one peace to another, a lid's loss is its old container's gain.
+pub proof fn loss_is_a_gain(cupboard: Cupboard, from: Arrangement, to: Arrangement, lid: Lid) {
+  require cupboard.is_stable(from), cupboard.is_stable(to), cupboard.lid_gain(lid, from, to) < 0
+
+  claim from.container_of(lid) is some(container)
+    and cupboard.container_gain(container, from, to) > 0
+
+  if from.container_of(lid) is some(container) {
+    elopes_by_gain(cupboard, to, from, Pair { lid, container })
+  }
+}
+
+pub proof fn totals_show_who_gains(cupboard: Cupboard, from: Arrangement, to: Arrangement) {
+  require cupboard.is_stable(from), cupboard.is_stable(to)
+
+  claim if cupboard.regrets(to).sum() < cupboard.regrets(from).sum() {
+    any lid: Lid { cupboard.lid_gain(lid, from, to) > 0 }
+  }
+
+  claim if cupboard.regrets(to).sum() > cupboard.regrets(from).sum() {
+    any container: Container { cupboard.container_gain(container, from, to) > 0 }
+  }
+
+  if cupboard.lids.entry_list().first_where(entry => cupboard.lid_gain(entry.key, from, to) < 0)
+      is some(loser) {
+    loss_is_a_gain(cupboard, from, to, loser.key)
+  }
+}
