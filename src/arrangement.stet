@@ -122,18 +122,24 @@ pub fn exchanged(circle: [Pair]) -> List<Pair> {
   })
 }
 
-pub proof fn exchange_moves_only_the_circle(before: Arrangement, circle: [Pair], joined: [Pair]) {
-  require joined.size == circle.size
-  require every pair in circle { before.pairs.has(pair) }
-  require circle.all_distinct(pair => pair.lid)
-  require every at in 0..circle.size {
-    joined[at].lid == circle[at].lid
-      and joined[at].container == circle[following(at, circle.size)].container
+// The pairs have different lids, and each takes the next one's container.
+pub spec fn Arrangement.goes_round(self, circle: [Pair]) -> Bool {
+  circle.all_distinct(pair => pair.lid) and every at in 0..circle.size {
+    @lid_of(circle[at].container) == circle[following(at, circle.size)].lid
+  }
+}
+
+pub proof fn only_the_circle_moves(before: Arrangement, circle: [Pair]) {
+  require before.goes_round(circle)
+
+  claim every pair in circle { before.has_after(circle, pair) }
+  claim every pair: Pair {
+    before.has_after(circle, pair) == before.pairs.has(pair)
+      or any new in circle { new.lid == pair.lid }
   }
 
-  claim every pair in joined { before.has_after(joined, pair) }
-  claim every pair in before.pairs { circle.has(pair) or before.has_after(joined, pair) }
-
-  prove every pair in joined { has_no_rival(pair, joined) }
-  prove every pair in before.pairs { circle.has(pair) or has_no_rival(pair, joined) }
+  prove every pair in circle { has_no_rival(pair, circle) }
+  prove every pair in before.pairs {
+    has_no_rival(pair, circle) or any new in circle { new.lid == pair.lid }
+  }
 }

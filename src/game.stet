@@ -32,7 +32,7 @@ pub type Game {
   claim all_fit(@puzzle.cupboard, @present)
   claim every earlier in @past { all_fit(@puzzle.cupboard, earlier) }
   // A hint is never left over from another arrangement.
-  claim if @hint is not none { @hint == next_hint(@puzzle, @present) }
+  claim if @hint is some(shown) { shown.suits(@puzzle, @present) }
 
 pub fn Game.new(take puzzle: Puzzle) -> Game {
   claim result.is_fresh() and identical(result.puzzle, old puzzle)
@@ -81,8 +81,14 @@ pub fn Game.exchange(edit self, lids: [Lid]) {
     circle.push(pair)
   }
 
-  proof arrangement.exchange_moves_only_the_circle(@present, circle, exchanged(circle))
-  @put(exchanged(circle))
+  pairs = exchanged(circle)
+  proof arrangement.only_the_circle_moves(@present, pairs)
+  prove every pair in pairs { lids.has(pair.lid) }
+  prove every pair: Pair {
+    lids.has(pair.lid) or @present.has_after(pairs, pair) == @present.pairs.has(pair)
+  }
+
+  @put(pairs)
 }
 
 pub fn Game.lift(edit self, lid: Lid) {
@@ -119,7 +125,7 @@ pub fn Game.ask_for_hint(edit self) {
 }
 
 pub fn Game.follow_hint(edit self) {
-  claim succeeds == (old @hint is some(shown) and (old self).can_put(shown.pairs()))
+  claim succeeds == (old @hint is not none)
   claim if succeeds { @has_followed(old self) } else { identical(self, old self) }
 
   hint = @hint else fail Refusal.no_hint_to_follow

@@ -1,8 +1,8 @@
 // The next step from any arrangement toward a win.
-import ./arrangement { Arrangement }
+import ./arrangement { Arrangement, only_the_circle_moves }
 import ./cupboard { Cupboard }
 import ./demands { is_solution }
-import ./kitchenware { Pair }
+import ./kitchenware { Lid, Pair }
 import ./puzzle { Puzzle }
 
 pub type Hint =
@@ -16,8 +16,23 @@ pub fn Hint.pairs(self) -> List<Pair> {
   }
 }
 
+spec fn is_circle(from: Arrangement, pairs: [Pair]) -> Bool {
+  pairs.size >= 2 and from.goes_round(pairs)
+}
+
+pub spec fn Hint.suits(self, puzzle: Puzzle, present: Arrangement) -> Bool {
+  cupboard = puzzle.cupboard
+  if is_solution(cupboard, puzzle.demands, present) { return false }
+  match self {
+    :nudge(pair) =>
+      not cupboard.is_stable(present) and cupboard.fits(pair) and not present.pairs.has(pair)
+    :circle(pairs) => is_circle(present, pairs) and every pair in pairs { cupboard.fits(pair) }
+  }
+}
+
 pub fn next_hint(puzzle: Puzzle, present: Arrangement) -> Hint? {
   claim (result is none) == is_solution(puzzle.cupboard, puzzle.demands, present)
+  claim if result is some(hint) { hint.suits(puzzle, present) }
 
   // A circle leads from one peaceful arrangement to another.
   claim if result is some(:circle(pairs)) {
@@ -26,17 +41,25 @@ pub fn next_hint(puzzle: Puzzle, present: Arrangement) -> Hint? {
 
   if puzzle.is_won_by(present) { return none }
   if not puzzle.cupboard.is_peaceful(present) { return :nudge(step_toward_peace(puzzle, present)) }
-  :circle(step_toward_win(puzzle, present))
+  circle = step_toward_win(puzzle, present)
+  proof only_the_circle_moves(present, circle)
+  :circle(circle)
 }
 
 // Aims for the nearest peace. In a tie it avoids a winning one, so as not to give the answer away.
 fn step_toward_peace(puzzle: Puzzle, present: Arrangement) -> Pair {
+  claim puzzle.cupboard.fits(result) and not present.pairs.has(result)
+
   nearest = puzzle.peaces.min_by(peace => (new_pairs(present, peace).size, puzzle.is_won_by(peace)))
     else panic("a puzzle has a peaceful arrangement")
   new_pairs(present, nearest).first() else panic("no pair that fits can be added to a peace")
 }
 
 fn new_pairs(from: Arrangement, to: Arrangement) -> List<Pair> {
+  claim every pair: Pair {
+    result.has(pair) == (to.pairs.has(pair) and not from.pairs.has(pair))
+  }
+
   to.pairs.difference(from.pairs).keys()
 }
 
@@ -44,6 +67,7 @@ fn new_pairs(from: Arrangement, to: Arrangement) -> List<Pair> {
 // matchings that's a rotation, and rotations connect any two stable matchings, so there is one.
 fn step_toward_win(puzzle: Puzzle, present: Arrangement) -> List<Pair> {
   claim puzzle.cupboard.is_stable(present.after(result))
+  claim is_circle(present, result)
 
   cupboard = puzzle.cupboard
   solutions = puzzle.peaces.filter(peace => puzzle.is_won_by(peace))
@@ -71,13 +95,34 @@ fn distance(cupboard: Cupboard, from: Arrangement, to: Arrangement) -> Int {
 // All peaceful arrangements leave the same things single, so two of them differ only by circles of
 // exchanges. Returns one of those, or none if they're the same.
 fn first_circle(from: Arrangement, to: Arrangement) -> List<Pair>? {
+  claim terminates
+  claim (result is none) == every new in to.pairs { from.pairs.has(new) }
+  claim if result is some(pairs) {
+    is_circle(from, pairs) and every new in pairs { to.pairs.has(new) }
+  }
+
   var pair = try new_pairs(from, to).first()
   var circle = List<Pair>()
   while not circle.has(pair) {
+    invariant to.pairs.has(pair) and not from.pairs.has(pair)
+    invariant every new in circle { to.pairs.has(new) }
+    invariant circle.all_distinct(new => new.lid)
+    invariant every at in 0..circle.size {
+      from.lid_of(circle[at].container)
+        == if at + 1 < circle.size { circle[at + 1].lid } else { pair.lid }
+    }
+
+    decreases Lid.all.size - circle.size
+
+    proof pigeonhole_in_range(circle, new => Int(new.lid), 0, Lid.all.size)
     circle.push(pair)
     lid = from.lid_of(pair.container) else panic("every peace covers the same containers")
     container = to.container_of(lid) else panic("every peace uses the same lids")
     pair = Pair { lid, container }
+  }
+
+  prove every at in 1..circle.size { circle[at] != pair } by {
+    prove circle[at - 1].container != circle[circle.size - 1].container
   }
 
   circle

@@ -19,7 +19,7 @@ spec fn Session.allows(self, command: Command) -> Bool {
     :exchange(lids) => @game.can_exchange(lids)
     :lift(lid) => @game.can_lift(lid)
     :undo => not @game.past.is_empty()
-    :follow => @game.hint is some(hint) and @game.can_put(hint.pairs())
+    :follow => @game.hint is not none
     :clear | :hint | :look | :deal(_) | :next_level | :help | :quit => true
   }
 }
