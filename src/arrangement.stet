@@ -80,9 +80,13 @@ pub spec fn Arrangement.has_after(self, joined: [Pair], pair: Pair) -> Bool {
   @has_after(joined[..joined.size - 1], pair)
 }
 
+pub spec fn Arrangement.becomes(self, joined: [Pair], next: Arrangement) -> Bool {
+  every pair: Pair { next.pairs.has(pair) == @has_after(joined, pair) }
+}
+
 // Returns what this arrangement becomes when each pair is joined in turn.
 pub fn Arrangement.after(self, joined: [Pair]) -> Arrangement {
-  claim every pair: Pair { result.pairs.has(pair) == @has_after(joined, pair) }
+  claim @becomes(joined, result)
   claim every pair in result.pairs { @pairs.has(pair) or joined.has(pair) }
   claim every pair: Pair {
     if (@pairs.has(pair) or joined.has(pair)) and has_no_rival(pair, joined) {

@@ -117,6 +117,13 @@ pub spec fn Cupboard.container_gain(
     - @container_regret(container, to.lid_of(container))
 }
 
+// How many places the lids move in their rankings, in all.
+pub spec fn Cupboard.gap(self, from: Arrangement, to: Arrangement) -> Int {
+  claim result >= 0
+
+  @lids.entry_list().sum(entry => @lid_gain(entry.key, from, to).abs())
+}
+
 // For each lid, how many containers it would rather be on.
 pub fn Cupboard.regrets(self, arrangement: Arrangement) -> List<Int> {
   claim result

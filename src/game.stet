@@ -32,7 +32,9 @@ pub type Game {
   claim all_fit(@puzzle.cupboard, @present)
   claim every earlier in @past { all_fit(@puzzle.cupboard, earlier) }
   // A hint is never left over from another arrangement.
-  claim if @hint is some(shown) { shown.suits(@puzzle, @present) }
+  claim if @hint is some(shown) {
+    shown.suits(@puzzle, @present) and shown.helps(@puzzle, @present)
+  }
 
 pub fn Game.new(take puzzle: Puzzle) -> Game {
   claim result.is_fresh() and identical(result.puzzle, old puzzle)
@@ -144,4 +146,23 @@ fn Game.move_to(edit self, take next: Arrangement) {
   if next == @present { return }
   @past.push(replace(edit @present, next))
   @hint = none
+}
+
+// A player who keeps following the hints wins, from any point in any game. Nothing calls this: it's
+// here for its claims.
+pub fn follow_hints_to_the_end(edit game: Game) {
+  claim terminates
+  claim succeeds and is_solution(game.puzzle.cupboard, game.puzzle.demands, game.present)
+
+  while not game.is_won() {
+    spec is_peaceful = game.puzzle.cupboard.is_stable(game.present)
+
+    decreases (
+      if is_peaceful { 0 } else { 1 + hints.pairs_to_peace(game.puzzle, game.present) },
+      hints.places_to_win(game.puzzle, game.present),
+    )
+
+    game.ask_for_hint()
+    game.follow_hint()
+  }
 }

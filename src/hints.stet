@@ -1,6 +1,8 @@
 // The next step from any arrangement toward a win.
-import ./arrangement { Arrangement, only_the_circle_moves }
-import ./cupboard { Cupboard }
+part good_hints, proofs/hints
+
+import ./arrangement { Arrangement, following, only_the_circle_moves }
+import ./cupboard { Cupboard, elopes_by_gain, equals_stand_alike }
 import ./demands { is_solution }
 import ./kitchenware { Lid, Pair }
 import ./puzzle { Puzzle }
@@ -16,23 +18,10 @@ pub fn Hint.pairs(self) -> List<Pair> {
   }
 }
 
-spec fn is_circle(from: Arrangement, pairs: [Pair]) -> Bool {
-  pairs.size >= 2 and from.goes_round(pairs)
-}
-
-pub spec fn Hint.suits(self, puzzle: Puzzle, present: Arrangement) -> Bool {
-  cupboard = puzzle.cupboard
-  if is_solution(cupboard, puzzle.demands, present) { return false }
-  match self {
-    :nudge(pair) =>
-      not cupboard.is_stable(present) and cupboard.fits(pair) and not present.pairs.has(pair)
-    :circle(pairs) => is_circle(present, pairs) and every pair in pairs { cupboard.fits(pair) }
-  }
-}
-
 pub fn next_hint(puzzle: Puzzle, present: Arrangement) -> Hint? {
   claim (result is none) == is_solution(puzzle.cupboard, puzzle.demands, present)
-  claim if result is some(hint) { hint.suits(puzzle, present) }
+  claim if result is some(hint) { hint.suits(puzzle, present) and hint.helps(puzzle, present) }
+  claim terminates
 
   // A circle leads from one peaceful arrangement to another.
   claim if result is some(:circle(pairs)) {
@@ -43,19 +32,49 @@ pub fn next_hint(puzzle: Puzzle, present: Arrangement) -> Hint? {
   if not puzzle.cupboard.is_peaceful(present) { return :nudge(step_toward_peace(puzzle, present)) }
   circle = step_toward_win(puzzle, present)
   proof only_the_circle_moves(present, circle)
+  prove every next: Arrangement {
+    if present.becomes(circle, next) {
+      puzzle.cupboard.is_stable(next)
+        and favors_one_side(puzzle.cupboard, present, next, circle)
+        and places_to_win(puzzle, next) < places_to_win(puzzle, present)
+    }
+  } by {
+    equals_are_as_near(puzzle, present.after(circle), next)
+    one_side_gains(puzzle.cupboard, present, next, circle)
+  }
+
   :circle(circle)
 }
 
 // Aims for the nearest peace. In a tie it avoids a winning one, so as not to give the answer away.
 fn step_toward_peace(puzzle: Puzzle, present: Arrangement) -> Pair {
   claim puzzle.cupboard.fits(result) and not present.pairs.has(result)
+  claim every next: Arrangement {
+    if present.becomes([result], next) {
+      pairs_to_peace(puzzle, next) < pairs_to_peace(puzzle, present)
+    }
+  }
 
   nearest = puzzle.peaces.min_by(peace => (new_pairs(present, peace).size, puzzle.is_won_by(peace)))
     else panic("a puzzle has a peaceful arrangement")
-  new_pairs(present, nearest).first() else panic("no pair that fits can be added to a peace")
+  pair = new_pairs(present, nearest).first() else panic("no pair that fits can be added to a peace")
+  prove every peace in puzzle.peaces {
+    missing_pairs(present, nearest) <= missing_pairs(present, peace)
+  }
+
+  prove every next: Arrangement {
+    if present.becomes([pair], next) {
+      missing_pairs(next, nearest) < missing_pairs(present, nearest)
+    }
+  } by {
+    one_fewer_is_missing(present, next, nearest, pair)
+  }
+
+  pair
 }
 
 fn new_pairs(from: Arrangement, to: Arrangement) -> List<Pair> {
+  claim result.size == missing_pairs(from, to)
   claim every pair: Pair {
     result.has(pair) == (to.pairs.has(pair) and not from.pairs.has(pair))
   }
@@ -68,11 +87,13 @@ fn new_pairs(from: Arrangement, to: Arrangement) -> List<Pair> {
 fn step_toward_win(puzzle: Puzzle, present: Arrangement) -> List<Pair> {
   claim puzzle.cupboard.is_stable(present.after(result))
   claim is_circle(present, result)
+  claim places_to_win(puzzle, present.after(result)) < places_to_win(puzzle, present)
 
   cupboard = puzzle.cupboard
   solutions = puzzle.peaces.filter(peace => puzzle.is_won_by(peace))
   goal = solutions.min_by(solution => distance(cupboard, present, solution))
     else panic("a puzzle can be won")
+  prove cupboard.gap(present, goal) == places_to_win(puzzle, present)
   circles = puzzle.peaces.filter_map(peace => first_circle(present, peace))
   helpful = circles.filter(circle => {
     next = present.after(circle)
@@ -84,11 +105,18 @@ fn step_toward_win(puzzle: Puzzle, present: Arrangement) -> List<Pair> {
     else panic("some rotation leads toward the goal")
 }
 
-// How many places the lids move in their rankings, in all.
 fn distance(cupboard: Cupboard, from: Arrangement, to: Arrangement) -> Int {
+  claim result == cupboard.gap(from, to)
+
   later = cupboard.regrets(to)
   var total = 0
-  for at, regret in cupboard.regrets(from) { total += (later[at] - regret).abs() }
+  for at, regret in cupboard.regrets(from) {
+    invariant total
+      == cupboard.lids.entry_list()[..at].sum(entry => cupboard.lid_gain(entry.key, from, to).abs())
+
+    total += (later[at] - regret).abs()
+  }
+
   total
 }
 

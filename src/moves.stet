@@ -19,9 +19,7 @@ pub spec fn Game.can_put(self, pairs: [Pair]) -> Bool {
 }
 
 pub spec fn Game.has_put(self, before: Game, pairs: [Pair]) -> Bool {
-  @is_one_move_from(before) and every pair: Pair {
-    @present.pairs.has(pair) == before.present.has_after(pairs, pair)
-  }
+  @is_one_move_from(before) and before.present.becomes(pairs, @present)
 }
 
 pub spec fn Game.can_exchange(self, lids: [Lid]) -> Bool {

@@ -114,3 +114,22 @@ pub proof fn totals_show_who_gains(cupboard: Cupboard, from: Arrangement, to: Ar
     loss_is_a_gain(cupboard, from, to, loser.key)
   }
 }
+
+// The order in which the pairs were joined makes no difference.
+pub proof fn equals_stand_alike(
+  cupboard: Cupboard,
+  a: Arrangement,
+  b: Arrangement,
+  other: Arrangement,
+) {
+  require every pair: Pair { a.pairs.has(pair) == b.pairs.has(pair) }
+
+  claim every lid: Lid { a.container_of(lid) == b.container_of(lid) }
+  claim cupboard.gap(a, other) == cupboard.gap(b, other)
+  claim if cupboard.is_stable(a) { cupboard.is_stable(b) }
+
+  prove every lid: Lid { a.container_of(lid) == b.container_of(lid) }
+  prove every pair: Pair {
+    cupboard.prefer_each_other(a, pair) == cupboard.prefer_each_other(b, pair)
+  }
+}

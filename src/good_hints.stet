@@ -1,0 +1,90 @@
+// What a hint has to be, and how progress toward a win is measured. Only claims use these.
+part of hints
+
+spec fn is_circle(from: Arrangement, pairs: [Pair]) -> Bool {
+  pairs.size >= 2 and from.goes_round(pairs)
+}
+
+pub spec fn Hint.suits(self, puzzle: Puzzle, present: Arrangement) -> Bool {
+  cupboard = puzzle.cupboard
+  if is_solution(cupboard, puzzle.demands, present) { return false }
+  match self {
+    :nudge(pair) =>
+      not cupboard.is_stable(present) and cupboard.fits(pair) and not present.pairs.has(pair)
+    :circle(pairs) => is_circle(present, pairs) and every pair in pairs { cupboard.fits(pair) }
+  }
+}
+
+spec fn least(numbers: [Int]) -> Int {
+  claim every number in numbers { result <= number }
+  claim numbers.size == 0 or numbers.has(result)
+
+  last = numbers.last() else return 0
+  if numbers.size == 1 { last } else { min(least(numbers[..numbers.size - 1]), last) }
+}
+
+spec fn missing_pairs(from: Arrangement, to: Arrangement) -> Int {
+  to.pairs.count(pair => not from.pairs.has(pair))
+}
+
+// How many pairs of the nearest peace are missing.
+pub spec fn pairs_to_peace(puzzle: Puzzle, from: Arrangement) -> Int {
+  opaque
+
+  claim result >= 0
+  claim every peace in puzzle.peaces { result <= missing_pairs(from, peace) }
+  claim any peace in puzzle.peaces { result == missing_pairs(from, peace) }
+
+  least(puzzle.peaces.map(peace => missing_pairs(from, peace)))
+}
+
+// How many places the lids have to move, to reach the nearest win.
+pub spec fn places_to_win(puzzle: Puzzle, from: Arrangement) -> Int {
+  opaque
+
+  claim result >= 0
+  claim every peace in puzzle.peaces {
+    not is_solution(puzzle.cupboard, puzzle.demands, peace)
+      or result <= puzzle.cupboard.gap(from, peace)
+  }
+
+  claim any peace in puzzle.peaces {
+    is_solution(puzzle.cupboard, puzzle.demands, peace)
+      and result == puzzle.cupboard.gap(from, peace)
+  }
+
+  solutions = puzzle.peaces.filter(peace => is_solution(puzzle.cupboard, puzzle.demands, peace))
+  least(solutions.map(solution => puzzle.cupboard.gap(from, solution)))
+}
+
+// In the circle, all of one side move up their rankings, and all of the other side move down.
+spec fn favors_one_side(
+  cupboard: Cupboard,
+  from: Arrangement,
+  to: Arrangement,
+  circle: [Pair],
+) -> Bool {
+  (every pair in circle {
+    cupboard.lid_gain(pair.lid, from, to) > 0 > cupboard.container_gain(pair.container, from, to)
+  })
+    or every pair in circle {
+      cupboard.lid_gain(pair.lid, from, to) < 0 < cupboard.container_gain(pair.container, from, to)
+    }
+}
+
+// Following a nudge gets nearer to peace. Following a circle keeps it, and gets nearer to a win.
+pub spec fn Hint.helps(self, puzzle: Puzzle, present: Arrangement) -> Bool {
+  cupboard = puzzle.cupboard
+  match self {
+    :nudge(pair) => every next: Arrangement {
+      not present.becomes([pair], next)
+        or pairs_to_peace(puzzle, next) < pairs_to_peace(puzzle, present)
+    }
+    :circle(pairs) => cupboard.is_stable(present) and every next: Arrangement {
+      not present.becomes(pairs, next)
+        or (cupboard.is_stable(next)
+          and favors_one_side(cupboard, present, next, pairs)
+          and places_to_win(puzzle, next) < places_to_win(puzzle, present))
+    }
+  }
+}
