@@ -94,6 +94,7 @@ spec fn regret<T: Exact>(ranking: [T], partner: T?) -> Int {
 
 pub spec fn Cupboard.lid_regret(self, lid: Lid, partner: Container?) -> Int {
   opaque
+
   if @lids.get(lid) is some(ranking) { regret(ranking, partner) } else { 0 }
 }
 

@@ -1,8 +1,8 @@
 // The next step from any arrangement toward a win.
-part good_hints, proofs/hints
+part good_hints, proofs/hints, proofs/sides
 
 import ./arrangement { Arrangement, following, only_the_circle_moves }
-import ./cupboard { Cupboard, elopes_by_gain, equals_stand_alike }
+import ./cupboard { Cupboard, elopes_by_gain, elopes_by_regret, equals_stand_alike, has_no_ties }
 import ./demands { is_solution }
 import ./kitchenware { Lid, Pair }
 import ./puzzle { Puzzle }
@@ -19,6 +19,7 @@ pub fn Hint.pairs(self) -> List<Pair> {
 }
 
 pub fn next_hint(puzzle: Puzzle, present: Arrangement) -> Hint? {
+  proved require every held in present.pairs { puzzle.cupboard.fits(held) }
   claim (result is none) == is_solution(puzzle.cupboard, puzzle.demands, present)
   claim if result is some(hint) { hint.suits(puzzle, present) and hint.helps(puzzle, present) }
   claim terminates
@@ -48,6 +49,9 @@ pub fn next_hint(puzzle: Puzzle, present: Arrangement) -> Hint? {
 
 // Aims for the nearest peace. In a tie it avoids a winning one, so as not to give the answer away.
 fn step_toward_peace(puzzle: Puzzle, present: Arrangement) -> Pair {
+  proved require every held in present.pairs { puzzle.cupboard.fits(held) }
+  proved require not puzzle.cupboard.is_stable(present)
+  claim never panics
   claim puzzle.cupboard.fits(result) and not present.pairs.has(result)
   claim every next: Arrangement {
     if present.becomes([result], next) {
@@ -57,6 +61,7 @@ fn step_toward_peace(puzzle: Puzzle, present: Arrangement) -> Pair {
 
   nearest = puzzle.peaces.min_by(peace => (new_pairs(present, peace).size, puzzle.is_won_by(peace)))
     else panic("a puzzle has a peaceful arrangement")
+  proof peace_has_no_room(puzzle.cupboard, nearest, present)
   pair = new_pairs(present, nearest).first() else panic("no pair that fits can be added to a peace")
   prove every peace in puzzle.peaces {
     missing_pairs(present, nearest) <= missing_pairs(present, peace)
@@ -85,6 +90,7 @@ fn new_pairs(from: Arrangement, to: Arrangement) -> List<Pair> {
 // Returns the gentlest circle that gets closer to the nearest win. In the theory of stable
 // matchings that's a rotation, and rotations connect any two stable matchings, so there is one.
 fn step_toward_win(puzzle: Puzzle, present: Arrangement) -> List<Pair> {
+  proved require puzzle.cupboard.is_stable(present)
   claim puzzle.cupboard.is_stable(present.after(result))
   claim is_circle(present, result)
   claim places_to_win(puzzle, present.after(result)) < places_to_win(puzzle, present)
@@ -94,6 +100,13 @@ fn step_toward_win(puzzle: Puzzle, present: Arrangement) -> List<Pair> {
   goal = solutions.min_by(solution => distance(cupboard, present, solution))
     else panic("a puzzle can be won")
   prove cupboard.gap(present, goal) == places_to_win(puzzle, present)
+  prove every peace in puzzle.peaces {
+    keeps_partnered(present, peace) and keeps_partnered(peace, present)
+  } by {
+    same_things_are_single(cupboard, present, peace)
+    same_things_are_single(cupboard, peace, present)
+  }
+
   circles = puzzle.peaces.filter_map(peace => first_circle(present, peace))
   helpful = circles.filter(circle => {
     next = present.after(circle)

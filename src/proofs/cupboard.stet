@@ -133,3 +133,47 @@ pub proof fn equals_stand_alike(
     cupboard.prefer_each_other(a, pair) == cupboard.prefer_each_other(b, pair)
   }
 }
+
+pub proof fn has_no_ties(cupboard: Cupboard, pair: Pair, other: Pair) {
+  require cupboard.fits(pair)
+
+  claim other.container == pair.container
+    or cupboard.lid_regret(pair.lid, other.container)
+      != cupboard.lid_regret(pair.lid, pair.container)
+  claim other.lid == pair.lid
+    or cupboard.container_regret(pair.container, other.lid)
+      != cupboard.container_regret(pair.container, pair.lid)
+
+  if cupboard.lids.get(pair.lid) is some(ranking) {
+    ranks_by_regret(ranking, pair.container, other.container)
+  }
+
+  if cupboard.containers.get(pair.container) is some(ranking) {
+    ranks_by_regret(ranking, pair.lid, other.lid)
+  }
+}
+
+pub proof fn elopes_by_regret(cupboard: Cupboard, present: Arrangement, pair: Pair) {
+  claim cupboard.prefer_each_other(present, pair)
+    == (cupboard.fits(pair) and every held in present.pairs {
+      (held.lid != pair.lid
+          or cupboard.lid_regret(pair.lid, pair.container)
+            < cupboard.lid_regret(held.lid, held.container))
+        and (held.container != pair.container
+          or cupboard.container_regret(pair.container, pair.lid)
+            < cupboard.container_regret(held.container, held.lid))
+    })
+
+  if cupboard.lids.get(pair.lid) is some(containers)
+      and cupboard.containers.get(pair.container) is some(lids) {
+    prove every held in present.pairs {
+      ranks_above(containers, pair.container, held.container)
+          == (regret(containers, pair.container) < regret(containers, held.container))
+        and ranks_above(lids, pair.lid, held.lid)
+          == (regret(lids, pair.lid) < regret(lids, held.lid))
+    } by {
+      ranks_by_regret(containers, pair.container, held.container)
+      ranks_by_regret(lids, pair.lid, held.lid)
+    }
+  }
+}
