@@ -6,6 +6,7 @@ pub type Arrangement { pub readonly pairs: Set<Pair> }
   claim every a in @pairs {
     every b in @pairs { (a.lid == b.lid) == (a.container == b.container) }
   }
+  claim @pairs.size <= Lid.all.size
 
 pub Arrangement is Equal
 
@@ -43,6 +44,7 @@ pub fn Arrangement.lid_of(self, container: Container) -> Lid? {
 
 // Joins a pair. Their old partners are left alone, and nobody else moves.
 pub fn Arrangement.put(edit self, joined: Pair) {
+  claim never panics
   claim every pair: Pair {
     @pairs.has(pair)
       == (pair == joined
@@ -53,6 +55,7 @@ pub fn Arrangement.put(edit self, joined: Pair) {
 
   @pairs.retain(pair => pair.lid != joined.lid and pair.container != joined.container)
   @pairs.add(joined)
+  proof pigeonhole_in_range(@pairs.keys(), pair => Int(pair.lid), 0, Lid.all.size)
 }
 
 pub fn Arrangement.lift(edit self, lid: Lid) {
@@ -63,7 +66,7 @@ pub fn Arrangement.lift(edit self, lid: Lid) {
   @pairs.retain(pair => pair.lid != lid)
 }
 
-spec fn has_no_rival(pair: Pair, others: [Pair]) -> Bool {
+pub spec fn has_no_rival(pair: Pair, others: [Pair]) -> Bool {
   every other in others {
     (other.lid == pair.lid) == (other.container == pair.container)
   }
@@ -86,6 +89,8 @@ pub spec fn Arrangement.becomes(self, joined: [Pair], next: Arrangement) -> Bool
 
 // Returns what this arrangement becomes when each pair is joined in turn.
 pub fn Arrangement.after(self, joined: [Pair]) -> Arrangement {
+  claim never panics
+  claim terminates
   claim @becomes(joined, result)
   claim every pair in result.pairs { @pairs.has(pair) or joined.has(pair) }
   claim every pair: Pair {
@@ -146,4 +151,21 @@ pub proof fn only_the_circle_moves(before: Arrangement, circle: [Pair]) {
   prove every pair in before.pairs {
     has_no_rival(pair, circle) or any new in circle { new.lid == pair.lid }
   }
+}
+
+fn Arrangement.with_pair(self, pair: Pair) -> Arrangement {
+  var next = copy self
+  next.put(pair)
+  next
+}
+
+// `after`, for a lemma that needs an arrangement which the code never builds. A proof can't tell
+// that the loop in `after` has enough memory to return.
+pub spec fn Arrangement.imagined_after(self, joined: [Pair]) -> Arrangement {
+  opaque
+
+  claim @becomes(joined, result)
+
+  last = joined.last() else return self
+  @imagined_after(joined[..joined.size - 1]).with_pair(last)
 }

@@ -152,6 +152,7 @@ fn Game.move_to(edit self, take next: Arrangement) {
 // here for its claims.
 pub fn follow_hints_to_the_end(edit game: Game) {
   claim terminates
+  claim never panics except [Game.ask_for_hint]  // Its count could overflow, after 2^63 hints.
   claim succeeds and is_solution(game.puzzle.cupboard, game.puzzle.demands, game.present)
 
   while not game.is_won() {

@@ -72,19 +72,26 @@ spec fn favors_one_side(
     }
 }
 
+spec fn nudge_helps(puzzle: Puzzle, present: Arrangement, pair: Pair) -> Bool {
+  every next: Arrangement {
+    not present.becomes([pair], next)
+      or pairs_to_peace(puzzle, next) < pairs_to_peace(puzzle, present)
+  }
+}
+
+spec fn circle_helps(puzzle: Puzzle, present: Arrangement, circle: [Pair]) -> Bool {
+  puzzle.cupboard.is_stable(present) and every next: Arrangement {
+    not present.becomes(circle, next)
+      or (puzzle.cupboard.is_stable(next)
+        and favors_one_side(puzzle.cupboard, present, next, circle)
+        and places_to_win(puzzle, next) < places_to_win(puzzle, present))
+  }
+}
+
 // Following a nudge gets nearer to peace. Following a circle keeps it, and gets nearer to a win.
 pub spec fn Hint.helps(self, puzzle: Puzzle, present: Arrangement) -> Bool {
-  cupboard = puzzle.cupboard
   match self {
-    :nudge(pair) => every next: Arrangement {
-      not present.becomes([pair], next)
-        or pairs_to_peace(puzzle, next) < pairs_to_peace(puzzle, present)
-    }
-    :circle(pairs) => cupboard.is_stable(present) and every next: Arrangement {
-      not present.becomes(pairs, next)
-        or (cupboard.is_stable(next)
-          and favors_one_side(cupboard, present, next, pairs)
-          and places_to_win(puzzle, next) < places_to_win(puzzle, present))
-    }
+    :nudge(pair) => nudge_helps(puzzle, present, pair)
+    :circle(pairs) => circle_helps(puzzle, present, pairs)
   }
 }

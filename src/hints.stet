@@ -1,11 +1,12 @@
 // The next step from any arrangement toward a win.
-part good_hints, proofs/hints, proofs/sides
+part good_hints, proofs/hints, proofs/rotations, proofs/sides
 
-import ./arrangement { Arrangement, following, only_the_circle_moves }
+import ./arrangement { Arrangement, following, has_no_rival, only_the_circle_moves }
 import ./cupboard { Cupboard, elopes_by_gain, elopes_by_regret, equals_stand_alike, has_no_ties }
 import ./demands { is_solution }
 import ./kitchenware { Lid, Pair }
 import ./puzzle { Puzzle }
+import ./search { lists_every_peace }
 
 pub type Hint =
   | nudge(Pair)         // a step toward peace
@@ -20,6 +21,7 @@ pub fn Hint.pairs(self) -> List<Pair> {
 
 pub fn next_hint(puzzle: Puzzle, present: Arrangement) -> Hint? {
   proved require every held in present.pairs { puzzle.cupboard.fits(held) }
+  claim never panics
   claim (result is none) == is_solution(puzzle.cupboard, puzzle.demands, present)
   claim if result is some(hint) { hint.suits(puzzle, present) and hint.helps(puzzle, present) }
   claim terminates
@@ -31,20 +33,7 @@ pub fn next_hint(puzzle: Puzzle, present: Arrangement) -> Hint? {
 
   if puzzle.is_won_by(present) { return none }
   if not puzzle.cupboard.is_peaceful(present) { return :nudge(step_toward_peace(puzzle, present)) }
-  circle = step_toward_win(puzzle, present)
-  proof only_the_circle_moves(present, circle)
-  prove every next: Arrangement {
-    if present.becomes(circle, next) {
-      puzzle.cupboard.is_stable(next)
-        and favors_one_side(puzzle.cupboard, present, next, circle)
-        and places_to_win(puzzle, next) < places_to_win(puzzle, present)
-    }
-  } by {
-    equals_are_as_near(puzzle, present.after(circle), next)
-    one_side_gains(puzzle.cupboard, present, next, circle)
-  }
-
-  :circle(circle)
+  :circle(step_toward_win(puzzle, present))
 }
 
 // Aims for the nearest peace. In a tie it avoids a winning one, so as not to give the answer away.
@@ -53,11 +42,7 @@ fn step_toward_peace(puzzle: Puzzle, present: Arrangement) -> Pair {
   proved require not puzzle.cupboard.is_stable(present)
   claim never panics
   claim puzzle.cupboard.fits(result) and not present.pairs.has(result)
-  claim every next: Arrangement {
-    if present.becomes([result], next) {
-      pairs_to_peace(puzzle, next) < pairs_to_peace(puzzle, present)
-    }
-  }
+  claim nudge_helps(puzzle, present, result)
 
   nearest = puzzle.peaces.min_by(peace => (new_pairs(present, peace).size, puzzle.is_won_by(peace)))
     else panic("a puzzle has a peaceful arrangement")
@@ -88,44 +73,93 @@ fn new_pairs(from: Arrangement, to: Arrangement) -> List<Pair> {
 }
 
 // Returns the gentlest circle that gets closer to the nearest win. In the theory of stable
-// matchings that's a rotation, and rotations connect any two stable matchings, so there is one.
+// matchings that's a rotation, and proofs/rotations.stet shows that there is one.
 fn step_toward_win(puzzle: Puzzle, present: Arrangement) -> List<Pair> {
   proved require puzzle.cupboard.is_stable(present)
-  claim puzzle.cupboard.is_stable(present.after(result))
-  claim is_circle(present, result)
-  claim places_to_win(puzzle, present.after(result)) < places_to_win(puzzle, present)
+  proved require not is_solution(puzzle.cupboard, puzzle.demands, present)
+  claim never panics
+  claim is_circle(present, result) and every pair in result { puzzle.cupboard.fits(pair) }
+  claim circle_helps(puzzle, present, result)
 
   cupboard = puzzle.cupboard
   solutions = puzzle.peaces.filter(peace => puzzle.is_won_by(peace))
   goal = solutions.min_by(solution => distance(cupboard, present, solution))
     else panic("a puzzle can be won")
   prove cupboard.gap(present, goal) == places_to_win(puzzle, present)
+  helpful = circles_toward(puzzle, present, goal)
+  gentlest = helpful.min_by(circle => distance(cupboard, present, present.after(circle)))
+    else panic("some rotation leads toward the goal")
+  proof circle_toward_the_nearest_win_helps(puzzle, present, gentlest, goal)
+  gentlest
+}
+
+fn circles_toward(puzzle: Puzzle, present: Arrangement, goal: Arrangement) -> List<List<Pair>> {
+  proved require puzzle.cupboard.is_stable(present)
+  proved require not is_solution(puzzle.cupboard, puzzle.demands, present)
+  proved require is_solution(puzzle.cupboard, puzzle.demands, goal)
+
+  claim never panics
+  claim result.size > 0
+  claim every circle in result {
+    is_circle(present, circle) and is_toward(puzzle.cupboard, present, circle, goal)
+  }
+
   prove every peace in puzzle.peaces {
     keeps_partnered(present, peace) and keeps_partnered(peace, present)
   } by {
-    same_things_are_single(cupboard, present, peace)
-    same_things_are_single(cupboard, peace, present)
+    same_things_are_single(puzzle.cupboard, present, peace)
+    same_things_are_single(puzzle.cupboard, peace, present)
   }
 
   circles = puzzle.peaces.filter_map(peace => first_circle(present, peace))
-  helpful = circles.filter(circle => {
-    next = present.after(circle)
-    cupboard.is_peaceful(next)
-      and distance(cupboard, next, goal) < distance(cupboard, present, goal)
-  })
+  proof some_step_leads_to_the_win(puzzle, present, goal)
+  spec trip = trip_between(puzzle.cupboard, present, goal)
+  prove any circle in circles { trip.has_step_with(puzzle.peaces, circle) }
+  prove every circle in circles {
+    if trip.has_step_with(puzzle.peaces, circle) {
+      is_toward(puzzle.cupboard, present, circle, goal)
+    }
+  } by {
+    circle_of_a_step_is_toward(trip, puzzle.peaces, circle)
+  }
 
-  helpful.min_by(circle => distance(cupboard, present, present.after(circle)))
-    else panic("some rotation leads toward the goal")
+  circles.filter(circle => leads_toward(puzzle.cupboard, present, circle, goal))
+}
+
+fn leads_toward(
+  cupboard: Cupboard,
+  present: Arrangement,
+  circle: [Pair],
+  goal: Arrangement,
+) -> Bool {
+  claim never panics
+  claim terminates
+  claim result == is_toward(cupboard, present, circle, goal)
+
+  next = present.after(circle)
+  prove every same: Arrangement {
+    if present.becomes(circle, same) and cupboard.is_stable(next) {
+      cupboard.is_stable(same) and cupboard.gap(same, goal) == cupboard.gap(next, goal)
+    }
+  } by {
+    equals_stand_alike(cupboard, next, same, goal)
+  }
+
+  cupboard.is_peaceful(next) and distance(cupboard, next, goal) < distance(cupboard, present, goal)
 }
 
 fn distance(cupboard: Cupboard, from: Arrangement, to: Arrangement) -> Int {
   claim result == cupboard.gap(from, to)
+  claim never panics
 
+  proof pigeonhole_in_range(cupboard.lids.keys(), lid => Int(lid), 0, Lid.all.size)
   later = cupboard.regrets(to)
   var total = 0
   for at, regret in cupboard.regrets(from) {
     invariant total
       == cupboard.lids.entry_list()[..at].sum(entry => cupboard.lid_gain(entry.key, from, to).abs())
+
+    invariant total <= at * (1 << 56)
 
     total += (later[at] - regret).abs()
   }
@@ -156,8 +190,11 @@ fn first_circle(from: Arrangement, to: Arrangement) -> List<Pair>? {
     decreases Lid.all.size - circle.size
 
     proof pigeonhole_in_range(circle, new => Int(new.lid), 0, Lid.all.size)
+    prove circle.size <= Lid.all.size
     circle.push(pair)
+    prove if keeps_partnered(to, from) { from.lid_of(pair.container) is not none }
     lid = from.lid_of(pair.container) else panic("every peace covers the same containers")
+    prove if keeps_partnered(from, to) { to.container_of(lid) is not none }
     container = to.container_of(lid) else panic("every peace uses the same lids")
     pair = Pair { lid, container }
   }

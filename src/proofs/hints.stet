@@ -11,16 +11,42 @@ proof fn one_fewer_is_missing(from: Arrangement, next: Arrangement, goal: Arrang
   }
 }
 
-proof fn equals_are_as_near(puzzle: Puzzle, a: Arrangement, b: Arrangement) {
-  require puzzle.cupboard.is_stable(a), every pair: Pair { a.pairs.has(pair) == b.pairs.has(pair) }
+// Following the circle keeps the peace, and gets nearer to the goal.
+spec fn is_toward(
+  cupboard: Cupboard,
+  from: Arrangement,
+  circle: [Pair],
+  goal: Arrangement,
+) -> Bool {
+  opaque
 
-  claim puzzle.cupboard.is_stable(b) and places_to_win(puzzle, a) == places_to_win(puzzle, b)
+  every next: Arrangement {
+    not from.becomes(circle, next)
+      or (cupboard.is_stable(next) and cupboard.gap(next, goal) < cupboard.gap(from, goal))
+  }
+}
 
-  equals_stand_alike(puzzle.cupboard, a, b, a)
-  prove every peace in puzzle.peaces {
-    puzzle.cupboard.gap(a, peace) == puzzle.cupboard.gap(b, peace)
+proof fn circle_toward_the_nearest_win_helps(
+  puzzle: Puzzle,
+  from: Arrangement,
+  circle: [Pair],
+  goal: Arrangement,
+) {
+  require puzzle.cupboard.is_stable(from),
+    is_circle(from, circle),
+    is_toward(puzzle.cupboard, from, circle, goal)
+  require any peace in puzzle.peaces { identical(peace, goal) }
+  require is_solution(puzzle.cupboard, puzzle.demands, goal)
+  require puzzle.cupboard.gap(from, goal) == places_to_win(puzzle, from)
+
+  claim circle_helps(puzzle, from, circle) and every pair in circle { puzzle.cupboard.fits(pair) }
+
+  only_the_circle_moves(from, circle)
+  prove puzzle.cupboard.is_stable(from.imagined_after(circle))
+  prove every next: Arrangement {
+    if from.becomes(circle, next) { favors_one_side(puzzle.cupboard, from, next, circle) }
   } by {
-    equals_stand_alike(puzzle.cupboard, a, b, peace)
+    one_side_gains(puzzle.cupboard, from, next, circle)
   }
 }
 
