@@ -76,3 +76,15 @@ test "hints win in cupboards that weren't made for them" (seed: Int, misfits: Li
     }
   }
 }
+
+test "a nudge names a pair of the nearest peace" (level: Level, seed: Int, tried: List<Pair>) {
+  set_time_limit(120s)
+  puzzle = Puzzle.deal(level, seed)
+  present = Arrangement.of(tried.filter(pair => puzzle.cupboard.fits(pair)))
+  expect_hints_win(puzzle, present)
+  some(:nudge(pair)) = next_hint(puzzle, present) else return
+  most_shared = puzzle.peaces.map(peace => peace.pairs.intersection(present.pairs).size).max()
+  expect puzzle.peaces.any(
+    peace => peace.pairs.has(pair) and most_shared == peace.pairs.intersection(present.pairs).size
+  )
+}

@@ -33,6 +33,7 @@ pub fn Puzzle.of(cupboard: Cupboard, demands: [Demand]) -> Puzzle? {
 // The same level and seed always give the same puzzle.
 pub fn Puzzle.deal(level: Level, seed: Int) -> Puzzle {
   claim cook.is_a_challenge(result.cupboard, result.peaces, result.demands)
+  claim stocking.is_mutual(result.cupboard) and result.cupboard.containers.has(:soup)
   claim result.demands.size == level.demands and result.peaces.size >= level.peaces
   claim every _, ranking in result.cupboard.lids { ranking.size >= 2 }
   claim every _, ranking in result.cupboard.containers { ranking.size >= 2 }

@@ -316,6 +316,11 @@ test "every screen is right, through random play and then hints" {
   play_at_random(each(Level.all), each(0..10))
 }
 
+test "every screen is right, whatever the deal" (level: Level, seed: Int) {
+  set_time_limit(120s)
+  play_at_random(level, seed)
+}
+
 test "any lines at all get an answer" (lines: List<Text>) {
   var session = Session(:student, 1)
   for line in lines {

@@ -10,19 +10,45 @@ import ./levels { Level }
 const longest_circle = 4
 const most_fits_per_lid = 6  // With more, a ranking is too long to take in at a glance.
 
+// A lid and a container rank each other once, or not at all.
+pub spec fn is_mutual(cupboard: Cupboard) -> Bool {
+  every pair: Pair {
+    by_lid = if cupboard.lids.get(pair.lid) is some(ranking) {
+      ranking.count_of(pair.container)
+    } else {
+      0
+    }
+
+    by_container = if cupboard.containers.get(pair.container) is some(ranking) {
+      ranking.count_of(pair.lid)
+    } else {
+      0
+    }
+
+    by_lid == by_container <= 1
+  }
+}
+
 pub fn stock(level: Level, edit rng: Rng) -> Cupboard {
+  claim is_mutual(result) and result.containers.has(:soup)
+
   var lids = rng.sample(Lid.all, level.lids)
+  prove lids.all_distinct(lid => lid)
   var containers = rng.sample(Container.all.filter(other => other != :soup), level.containers - 1)
   containers.push(:soup)
   rng.shuffle(edit lids)
   rng.shuffle(edit containers)
+  prove lids.all_distinct(lid => lid)
 
   var cupboard = Cupboard { lids: Map(), containers: Map() }
   for lid in Lid.all {
     if lids.has(lid) { cupboard.lids[lid] = [] }
   }
 
-  for container in Container.all {
+  prove containers.has(:soup)
+  for at, container in Container.all {
+    invariant at <= Int(Container.soup) or cupboard.containers.has(:soup)
+
     if containers.has(container) { cupboard.containers[container] = [] }
   }
 
@@ -34,10 +60,19 @@ pub fn stock(level: Level, edit rng: Rng) -> Cupboard {
 }
 
 fn write_history(edit cupboard: Cupboard, first_pairs: [Pair], edit rng: Rng) -> List<Arrangement> {
+  proved require is_mutual(cupboard), first_pairs.all_distinct(pair => pair.lid)
+  claim is_mutual(cupboard)
+  claim if (old cupboard).containers.has(:soup) { cupboard.containers.has(:soup) }
+
   var present = Arrangement(), history = List<Arrangement>(), proposed = copy first_pairs
   for _ in 0..4 * first_pairs.size {
+    invariant is_mutual(cupboard) and proposed.all_distinct(pair => pair.lid)
+
     if proposed.all(pair => can_meet(cupboard, pair)) {
-      for pair in proposed {
+      for at, pair in proposed {
+        invariant is_mutual(cupboard)
+        invariant every later in at..proposed.size { not cupboard.fits(proposed[later]) }
+
         introduce(edit cupboard, pair, fit_count(cupboard, pair.lid), 0)
       }
 
@@ -54,6 +89,10 @@ fn write_history(edit cupboard: Cupboard, first_pairs: [Pair], edit rng: Rng) ->
 // Hides the history among other fits. They may spoil its first and last arrangements, so that
 // giving one side all of its favorites doesn't always bring peace.
 fn add_decoys(edit cupboard: Cupboard, history: [Arrangement], edit rng: Rng) {
+  proved require is_mutual(cupboard)
+  claim is_mutual(cupboard)
+  claim if (old cupboard).containers.has(:soup) { cupboard.containers.has(:soup) }
+
   var candidates = kitchenware.all_pairs()
   rng.shuffle(edit candidates)
   for pair in candidates {
@@ -81,6 +120,14 @@ fn can_meet(cupboard: Cupboard, pair: Pair) -> Bool {
 
 // Puts each of a pair in the other's ranking.
 fn introduce(edit cupboard: Cupboard, pair: Pair, container_place: Int, lid_place: Int) {
+  proved require is_mutual(cupboard), not cupboard.fits(pair)
+  claim is_mutual(cupboard)
+  claim every other: Pair {
+    cupboard.fits(other) == (other == pair or (old cupboard).fits(other))
+  }
+
+  claim if (old cupboard).containers.has(:soup) { cupboard.containers.has(:soup) }
+
   cupboard.lids.get_or_insert(pair.lid, []).insert(container_place, pair.container)
   cupboard.containers.get_or_insert(pair.container, []).insert(lid_place, pair.lid)
 }
