@@ -100,11 +100,7 @@ pub fn Arrangement.after(self, joined: [Pair]) -> Arrangement {
   }
 
   var next = copy self
-  for at, pair in joined {
-    invariant every other: Pair { next.pairs.has(other) == @has_after(joined[..at], other) }
-
-    next.put(pair)
-  }
+  for pair in joined { next.put(pair) }
 
   next
 }
@@ -145,11 +141,6 @@ pub proof fn only_the_circle_moves(before: Arrangement, circle: [Pair]) {
   claim every pair: Pair {
     before.has_after(circle, pair) == before.pairs.has(pair)
       or any new in circle { new.lid == pair.lid }
-  }
-
-  prove every pair in circle { has_no_rival(pair, circle) }
-  prove every pair in before.pairs {
-    has_no_rival(pair, circle) or any new in circle { new.lid == pair.lid }
   }
 }
 

@@ -85,7 +85,6 @@ pub fn Game.exchange(edit self, lids: [Lid]) {
 
   pairs = exchanged(circle)
   proof arrangement.only_the_circle_moves(@present, pairs)
-  prove every pair in pairs { lids.has(pair.lid) }
   prove every pair: Pair {
     lids.has(pair.lid) or @present.has_after(pairs, pair) == @present.pairs.has(pair)
   }

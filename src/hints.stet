@@ -46,11 +46,7 @@ fn step_toward_peace(puzzle: Puzzle, present: Arrangement) -> Pair {
 
   nearest = puzzle.peaces.min_by(peace => (new_pairs(present, peace).size, puzzle.is_won_by(peace)))
     else panic("a puzzle has a peaceful arrangement")
-  proof peace_has_no_room(puzzle.cupboard, nearest, present)
   pair = new_pairs(present, nearest).first() else panic("no pair that fits can be added to a peace")
-  prove every peace in puzzle.peaces {
-    missing_pairs(present, nearest) <= missing_pairs(present, peace)
-  }
 
   prove every next: Arrangement {
     if present.becomes([pair], next) {
@@ -156,9 +152,6 @@ fn distance(cupboard: Cupboard, from: Arrangement, to: Arrangement) -> Int {
   later = cupboard.regrets(to)
   var total = 0
   for at, regret in cupboard.regrets(from) {
-    invariant total
-      == cupboard.lids.entry_list()[..at].sum(entry => cupboard.lid_gain(entry.key, from, to).abs())
-
     invariant total <= at * (1 << 56)
 
     total += (later[at] - regret).abs()

@@ -45,7 +45,6 @@ pub fn stock(level: Level, edit rng: Rng) -> Cupboard {
     if lids.has(lid) { cupboard.lids[lid] = [] }
   }
 
-  prove containers.has(:soup)
   for at, container in Container.all {
     invariant at <= Int(Container.soup) or cupboard.containers.has(:soup)
 

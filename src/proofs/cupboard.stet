@@ -16,23 +16,9 @@ spec fn place_of<T: Exact>(ranking: [T], choice: T) -> Int {
   ranking.find_where(other => other == choice) else ranking.size
 }
 
-proof fn ranks_by_place<T: Exact>(ranking: [T], suitor: T, partner: T) {
-  claim ranks_above(ranking, suitor, partner)
-    == (place_of(ranking, suitor) < place_of(ranking, partner))
-}
-
 proof fn ranks_by_regret<T: Exact>(ranking: [T], a: T, b: T) {
   claim ranks_above(ranking, a, b) == (regret(ranking, a) < regret(ranking, b))
   claim if ranking.has(a) and regret(ranking, a) == regret(ranking, b) { a == b }
-
-  ranks_by_place(ranking, a, b)
-  prove every choice in ranking {
-    ranks_above(ranking, choice, a) == (place_of(ranking, choice) < place_of(ranking, a))
-      and ranks_above(ranking, choice, b) == (place_of(ranking, choice) < place_of(ranking, b))
-  } by {
-    ranks_by_place(ranking, choice, a)
-    ranks_by_place(ranking, choice, b)
-  }
 
   if place_of(ranking, a) < place_of(ranking, b) {
     counts_fewer(
@@ -40,28 +26,6 @@ proof fn ranks_by_regret<T: Exact>(ranking: [T], a: T, b: T) {
       choice => ranks_above(ranking, choice, a),
       choice => ranks_above(ranking, choice, b),
     )
-  } else {
-    counts_fewer(
-      ranking,
-      choice => ranks_above(ranking, choice, b),
-      choice => ranks_above(ranking, choice, a),
-    )
-  }
-}
-
-proof fn beats_being_alone<T: Exact>(ranking: [T], suitor: T) {
-  claim ranking.has(suitor) == (regret(ranking, suitor) < ranking.size)
-}
-
-pub proof fn fits_by_regret(cupboard: Cupboard, pair: Pair) {
-  claim cupboard.fits(pair)
-    == (cupboard.lid_regret(pair.lid, pair.container) < cupboard.lid_regret(pair.lid, none)
-      and cupboard.container_regret(pair.container, pair.lid)
-        < cupboard.container_regret(pair.container, none))
-
-  if cupboard.lids.get(pair.lid) is some(ranking) { beats_being_alone(ranking, pair.container) }
-  if cupboard.containers.get(pair.container) is some(ranking) {
-    beats_being_alone(ranking, pair.lid)
   }
 }
 
@@ -75,7 +39,6 @@ pub proof fn elopes_by_gain(cupboard: Cupboard, from: Arrangement, to: Arrangeme
     == (cupboard.lid_gain(pair.lid, from, to) > 0
       and cupboard.container_gain(pair.container, from, to) > 0)
 
-  fits_by_regret(cupboard, pair)
   if cupboard.lids.get(pair.lid) is some(ranking) and from.container_of(pair.lid) is some(partner) {
     ranks_by_regret(ranking, pair.container, partner)
   }
@@ -127,11 +90,6 @@ pub proof fn equals_stand_alike(
   claim every lid: Lid { a.container_of(lid) == b.container_of(lid) }
   claim cupboard.gap(a, other) == cupboard.gap(b, other)
   claim if cupboard.is_stable(a) { cupboard.is_stable(b) }
-
-  prove every lid: Lid { a.container_of(lid) == b.container_of(lid) }
-  prove every pair: Pair {
-    cupboard.prefer_each_other(a, pair) == cupboard.prefer_each_other(b, pair)
-  }
 }
 
 pub proof fn has_no_ties(cupboard: Cupboard, pair: Pair, other: Pair) {

@@ -5,10 +5,6 @@ proof fn one_fewer_is_missing(from: Arrangement, next: Arrangement, goal: Arrang
   require from.becomes([pair], next), goal.pairs.has(pair), not from.pairs.has(pair)
 
   claim missing_pairs(next, goal) < missing_pairs(from, goal)
-
-  prove every other in goal.pairs {
-    next.pairs.has(other) == (other == pair or from.pairs.has(other))
-  }
 }
 
 // Following the circle keeps the peace, and gets nearer to the goal.
@@ -78,7 +74,7 @@ proof fn one_side_gains(cupboard: Cupboard, from: Arrangement, to: Arrangement, 
 
   if lids.find_where(gain => gain > 0) is some(start) {
     spreads(lids, start, lids.size - 1)
-    spreads(lids, 0, lids.size - 1)
+    spreads(lids, 0, lids.size - 1)  // From the last lid, the gain comes round to the first.
   }
 }
 

@@ -102,6 +102,7 @@ proof fn losers_pair_with_winners(
     partner_gains(side, cupboard, from, to, pair)
   }
 
+  // The same holds on the way back, so neither group is larger than the other.
   prove every pair in won { side.is_among(lost, pair) } by {
     partner_gains(side.other(), cupboard, to, from, pair)
   }
@@ -149,20 +150,5 @@ proof fn same_things_are_single(cupboard: Cupboard, from: Arrangement, to: Arran
     any pair in to.pairs { pair.container == held.container }
   } by {
     cases Side.containers.losses(cupboard, from, to).has(held)
-  }
-}
-
-// Two singles that fit would elope, so no pair can be added to a peace.
-proof fn peace_has_no_room(cupboard: Cupboard, peace: Arrangement, larger: Arrangement) {
-  require cupboard.is_stable(peace), every pair in larger.pairs { cupboard.fits(pair) }
-
-  claim cupboard.is_stable(larger) or any pair in peace.pairs { not larger.pairs.has(pair) }
-
-  if every pair in peace.pairs { larger.pairs.has(pair) } {
-    prove every pair in larger.pairs { peace.pairs.has(pair) } by {
-      prove not cupboard.prefer_each_other(peace, pair)
-    }
-
-    equals_stand_alike(cupboard, peace, larger, peace)
   }
 }
