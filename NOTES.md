@@ -19,6 +19,8 @@
 - While no lid is on anything, one line says that all who fit would elope, in place of listing them.
 - A new pair leaves both old partners single.
 - The pairs on one line are one move, made from left to right. If any is refused, none is made.
+- A `swap` is refused unless its lids are all different, each is on a container, and each fits the next one's.
+- A hint can be followed only until the lids next move.
 - A move that changes nothing isn't a step for `undo`.
 - A demand is for a kind of lid on a container, for a pair to be kept apart, or for something to get one of its top choices. Being single meets only the second kind.
 - Every cupboard has a soup tub, and everything in it has at least two choices.

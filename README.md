@@ -39,12 +39,21 @@ The other commands are `lift`, `clear`, `undo`, `look`, `next`, `new` and `quit`
 - A lid only ever sits on a container that it fits, and a pairing that fits is never refused.
 - A lid and a container are found to be eloping exactly when both strictly prefer each other to their present situation.
 - An arrangement is judged a win exactly when it's peaceful and meets all of the demands.
+- The move that was read is the move that's made, and a line that's refused changes nothing. `undo` takes back just the last move that changed something. Each new hint counts once.
+- The search finds every peaceful arrangement, once each.
+- There's always a hint until you've won, and it can be followed. Before there's peace, it names a new pair that fits. After that, it's a circle of two or more lids that keeps the peace, and moves all of one side in it up their rankings and the other side down.
+- If you keep following the hints, you win, from any point in any game.
 
-**Checked as it runs,** with a proof that the check is never skipped:
-- Each cupboard has a winning arrangement, before it's dealt.
-- Each circle of exchanges leads from peace to peace, before it's shown.
+These proofs begin once a line has been read as a command, and stop before the answer is put into words. They suppose that memory doesn't run out, and that you take fewer than 2^63 hints.
+
+**Checked on every deal.** The dealer throws away cupboards until one passes, and it's proved that any which passes has all of these:
+- It has one or two solutions.
+- Every demand matters, and neither the peace that's best for the lids nor the one that's best for the containers wins.
+- It has a soup tub, and everything in it has at least two choices. Everything ranks just what it fits, once each.
+- It has its level's number of demands, and at least its level's number of peaceful arrangements.
 
 **Only tested:**
-- Commands are read rightly, and the screen says what was found. A referee plays whole games, and judges them from the printed text alone.
-- Dealing always finds a cupboard, with one or two solutions.
-- There's always a hint until you've won, and following the hints wins.
+- Commands are read rightly, and the screen says what was found. A referee plays whole games, and judges them from the printed text and its own record of what it typed.
+- Dealing ends, with as many lids and containers as the level says.
+- Which level and seed `new` and `next` deal, and that a level and a seed always give the same cupboard.
+- The options, `quit`, the exit codes, and that each answer arrives at once.
