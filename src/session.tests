@@ -32,3 +32,10 @@ test "level 1, seed 1 is the game in README.md" {
   expect session.answer("b s, e r").contains("PEACE")
   expect session.answer("hint").ends_with(`"swap bamboo iron elastic".`)
 }
+
+test "a sentence with a command's word in it doesn't wipe the game" {
+  var session = Session(:student, 1)
+  screen = session.answer("b s, e r")
+  answer = session.answer(each("put the clear lid on the jar", "put the next lid on", "new lid"))
+  expect session.answer("look") == screen and answer.lines().size == 1
+}
