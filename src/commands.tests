@@ -31,3 +31,52 @@ test "each mistake gets its own advice" {
     expect parse(line) fails :bad_level
   }
 }
+
+const vocabulary = """
+  look clear undo hint follow next new help ? quit q exit lift swap 3
+  put the lid on and jar tub
+  amber cork jam soup
+  """
+
+fn is_keyword(word: Str) -> Bool { vocabulary.lines()[0].words().has(word) }
+
+fn names_just(words: [Str], lids: [Lid], containers: [Container]) -> Bool {
+  not lids.is_empty()
+    and not words.any(is_keyword)
+    and words.filter_map(word => Lid.from_name(word)) == lids
+    and words.filter_map(word => Container.from_name(word)) == containers
+}
+
+// A move names just what it moves, and any other command is the whole of its line.
+fn asks_for(line: Str, command: Command) -> Bool {
+  words = line.words().list()
+  match command {
+    :put(joined) =>
+      names_just(words, joined.map(pair => pair.lid), joined.map(pair => pair.container))
+    :exchange(lids) => words[0] == "swap" and names_just(words[1..], lids, [])
+    :lift(lid) => words[0] == "lift" and names_just(words[1..], [lid], [])
+    :clear => words is ["clear"]
+    :undo => words is ["undo"]
+    :hint => words is ["hint"]
+    :follow => words is ["follow"]
+    :look => words is [] | ["look"]
+    :deal(none) => words is ["new"]
+    :deal(some(level)) => words.join(" ") == "new {level.number()}"
+    :next_level => words is ["next"]
+    :help => words is ["help"] | ["?"]
+    :quit => words is ["quit"] | ["q"] | ["exit"]
+  }
+}
+
+// Returns a line that's misread, among those that go on from `start` by up to `more` words.
+fn misread_line(start: Str, more: Int) -> Text? {
+  is_right = asks_for(start, parse(start)) catch _ { true }  // A refusal does nothing.
+  if not is_right { return start }
+  if more == 0 { return none }
+  vocabulary.words().filter_map(word => misread_line("{start} {word}", more - 1)).first()
+}
+
+test "no line of up to four words does something that it didn't ask for" {
+  set_time_limit(120s)
+  expect misread_line("", 4) is none
+}
