@@ -29,5 +29,6 @@
 - A win says how many hints were taken. Asking twice without moving counts once, and `undo` doesn't give a hint back.
 - The player may keep moving after a win, and may go to any level without one.
 - `new` and `next` deal with the next seed, and can't be undone. At the last level, `next` stays there. A level and a seed always give the same cupboard.
-- Commands ignore case, any start of a name will do, and either partner may come first. An empty line shows the cupboard.
+- Commands ignore case, and a comma counts as a space. Any start of a name will do, a container's name is its first word, and either partner may come first. An empty line shows the cupboard.
+- Among the names in a move, `put`, `the`, `lid`, `on`, `and` and any container's second word are skipped. Any other command is refused unless it's the whole line.
 - Nothing is saved. The game exits with 0 at `quit` or the end of its input, and with 2 for a wrong option or unreadable input.

@@ -44,7 +44,7 @@ pub const help = """
 
 pub fn parse(line: Str) -> Command {
   plain = line.lower_ascii().replace(",", " ")
-  words = plain.words().filter(word => not is_filler(word))
+  words = plain.words().list()
   match words {
     [] | ["look"] => :look
     ["clear"] => :clear
@@ -56,14 +56,16 @@ pub fn parse(line: Str) -> Command {
     ["quit"] | ["q"] | ["exit"] => :quit
     ["new"] => :deal(none)
     ["new", number] => :deal(level_named(number) else fail Mistake.bad_level)
-    ["lift", name] => :lift(lid_named(name) else fail Mistake.bad_lift)
-    ["lift", ..] => fail Mistake.bad_lift
+    ["new", ..] => fail Mistake.bad_level
+    ["lift", ..] => :lift(parse_lid(words[1..]) else fail Mistake.bad_lift)
     ["swap", ..] => :exchange(parse_circle(words[1..]) else fail Mistake.bad_swap)
     else => :put(parse_pairs(words) else fail Mistake.not_understood)
   }
 }
 
-// Skipping these words lets the player write "put the amber lid on the soup tub".
+// Skipping the fillers lets the player write "put the amber lid on the soup tub".
+fn names_in(words: [Str]) -> List<Str> { words.filter(word => not is_filler(word)) }
+
 fn is_filler(word: Str) -> Bool {
   word is "put" | "the" | "lid" | "on" | "and"
     or Container.all.any(container => container.title == "{container.name} {word}")
@@ -81,18 +83,23 @@ fn pair_named(lid: Str, container: Str) -> Pair? {
   Pair { lid: try lid_named(lid), container: try container_named(container) }
 }
 
+fn parse_lid(words: [Str]) -> Lid? {
+  [name] = names_in(words) else return none
+  lid_named(name)
+}
+
 fn parse_pairs(words: [Str]) -> List<Pair>? {
   var pairs = List<Pair>()
-  for names in words.chunks(2) {
+  for names in names_in(words).chunks(2) {
     [first, second] = names else return none
     pairs.push(try (pair_named(first, second) else pair_named(second, first)))
   }
 
-  pairs
+  if pairs.size >= 1 { pairs } else { none }
 }
 
 fn parse_circle(words: [Str]) -> List<Lid>? {
   var lids = List<Lid>()
-  for word in words { lids.push(try lid_named(word)) }
+  for name in names_in(words) { lids.push(try lid_named(name)) }
   if lids.size >= 2 { lids } else { none }
 }

@@ -21,13 +21,13 @@ expect parse("new") == :deal(none) and parse("new 3") == :deal(:office)
 expect parse("") == :look
 
 test "each mistake gets its own advice" {
-  for line in ["amber", "amber cork", "a s c", "amber soups", "é 汤"] {
+  for line in ["amber", "amber cork", "a s c", "amber soups", "put the lid on", "é 汤"] {
     expect parse(line) fails :not_understood
   }
 
   for line in ["swap", "swap a", "swap a soup"] { expect parse(line) fails :bad_swap }
   for line in ["lift", "lift soup", "lift a c"] { expect parse(line) fails :bad_lift }
-  for line in ["new 0", "new 7", "new x", "new 99999999999999999999"] {
+  for line in ["new 0", "new 7", "new x", "new level 3", "new 99999999999999999999"] {
     expect parse(line) fails :bad_level
   }
 }
