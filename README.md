@@ -40,6 +40,7 @@ The other commands are `lift`, `clear`, `undo`, `look`, `next`, `new` and `quit`
 - A lid and a container are found to be eloping exactly when both strictly prefer each other to their present situation.
 - An arrangement is judged a win exactly when it's peaceful and meets all of the demands.
 - The move that was read is the move that's made, and a line that's refused changes nothing. `undo` takes back just the last move that changed something. Each new hint counts once.
+- Only `quit` ends the sitting, and only `new` and `next` change the puzzle. They deal the level asked for with the next seed, and the game's level and seed are always those that deal its puzzle.
 - The search finds every peaceful arrangement, once each.
 - There's always a hint until you've won, and it can be followed. Before there's peace, it names a new pair that fits. After that, it's a circle of two or more lids that keeps the peace, and moves all of one side in it up their rankings and the other side down.
 - If you keep following the hints, you win, from any point in any game.
@@ -55,5 +56,5 @@ These proofs begin once a line has been read as a command, and stop before the a
 **Only tested:**
 - Commands are read rightly, and the screen says what was found. A referee plays whole games, and judges them from the printed text and its own record of what it typed.
 - Dealing ends, with as many lids and containers as the level says.
-- Which level and seed `new` and `next` deal, and that a level and a seed always give the same cupboard.
-- The options, `quit`, the exit codes, and that each answer arrives at once.
+- A level and a seed always give the same cupboard.
+- The options, exiting after `quit`, the exit codes, and that each answer arrives at once.

@@ -6,6 +6,8 @@ import ./puzzle { Puzzle }
 import ./view
 
 pub type Session { level: Level, seed: Int, game: Game, pub readonly is_over: Bool = false }
+  // The level and the seed in the heading deal the puzzle that's being played.
+  claim identical(@game.puzzle, Puzzle.deal(@level, @seed))
 
 pub fn Session.new(level: Level, seed: Int) -> Session {
   Session { level, seed, game: Game(Puzzle.deal(level, seed)) }
@@ -24,8 +26,19 @@ spec fn Session.allows(self, command: Command) -> Bool {
   }
 }
 
-spec fn Session.has_obeyed(self, before: Session, command: Command) -> Bool {
+// Only a deal changes the level or the seed, and only `quit` ends the sitting.
+spec fn Session.is_where_asked(self, before: Session, command: Command) -> Bool {
+  is_next_deal = @seed == before.seed +% 1 and not @is_over
   match command {
+    :deal(asked) => is_next_deal and @level == (asked else before.level)
+    :next_level => is_next_deal and Int(@level) == min(Int(before.level) + 1, Level.all.size - 1)
+    else => (@level, @seed) == (before.level, before.seed)
+      and @is_over == (before.is_over or command is :quit)
+  }
+}
+
+spec fn Session.has_obeyed(self, before: Session, command: Command) -> Bool {
+  @is_where_asked(before, command) and match command {
     :put(pairs) => @game.has_put(before.game, pairs)
     :exchange(lids) => @game.has_exchanged(before.game, lids)
     :lift(lid) => @game.has_lifted(before.game, lid)
