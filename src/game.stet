@@ -122,8 +122,12 @@ pub fn Game.ask_for_hint(edit self) {
 
   if @hint is not none { return }
   @hint = next_hint(@puzzle, @present)
-  if @hint is not none { @hints_taken += 1 }
+  if @hint is not none {
+    @hints_taken = @hints_taken.checked_add(1) else too_many_hints()
+  }
 }
+
+fn too_many_hints() -> never { panic("nobody takes 2^63 hints") }
 
 pub fn Game.follow_hint(edit self) {
   claim succeeds == (old @hint is not none)
@@ -151,7 +155,7 @@ fn Game.move_to(edit self, take next: Arrangement) {
 // here for its claims.
 pub fn follow_hints_to_the_end(edit game: Game) {
   claim terminates
-  claim never panics except [Game.ask_for_hint]  // Its count could overflow, after 2^63 hints.
+  claim never panics except [too_many_hints]
   claim succeeds and is_solution(game.puzzle.cupboard, game.puzzle.demands, game.present)
 
   while not game.is_won() {
