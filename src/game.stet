@@ -151,8 +151,8 @@ fn Game.move_to(edit self, take next: Arrangement) {
   @hint = none
 }
 
-// A player who keeps following the hints wins, from any point in any game. Nothing calls this: it's
-// here for its claims.
+// A player who keeps following the hints wins, from any point in any game. The program never calls
+// this: it's here for its claims.
 pub fn follow_hints_to_the_end(edit game: Game) {
   claim terminates
   claim never panics except [too_many_hints]

@@ -39,3 +39,35 @@ test "a sentence with a command's word in it doesn't wipe the game" {
   answer = session.answer(each("put the clear lid on the jar", "put the next lid on", "new lid"))
   expect session.answer("look") == screen and answer.lines().size == 1
 }
+
+test "a refusal gives its own reason, and names what was typed" {
+  var session = Session(:student, 1)
+  expect session.answer("follow") == `Ask for a "hint" first.`
+  _ = session.answer("b s, e r")
+  for line in ["amber soup", "lift amber", "swap bamboo amber"] {
+    expect session.answer(line) == "There's no amber lid in this cupboard."
+  }
+
+  for line in ["lift iron", "swap bamboo iron"] {
+    expect session.answer(line) == "The iron lid isn't on anything."
+  }
+
+  expect session.answer("iron lunch, bamboo tea") == "There's no tea tin in this cupboard."
+  expect session.answer("swap b e b") == "The bamboo lid can only be in a circle once."
+
+  session = Session(:office, 2)
+  expect session.answer("bamboo rice")
+    == "The bamboo lid doesn't fit the rice pan, however hard you press."
+}
+
+test "a win says where to go from there" {
+  (level, advice) = each(
+    (Level.student, `Type "next" for The Newlyweds' Drawer.`),
+    (Level.grandmother, `That was the last level. Type "new" for another cupboard, or "quit".`),
+  )
+  var session = Session(level, 1)
+  expect not session.answer("look").contains(advice)
+  game.follow_hints_to_the_end(edit session.game)
+  expect session.answer("look").ends_with(advice)
+  expect session.answer("quit") == "You close the cupboard. Not a rattle."
+}
