@@ -1,3 +1,4 @@
+import crc
 import ./fixtures { love_triangle, spare_lid }
 import ./kitchenware { Pair }
 
@@ -16,6 +17,23 @@ test "a deal suits its level, and has one or two solutions" {
 test "a seed decides the deal" {
   expect Puzzle.deal(:office, 7) == Puzzle.deal(:office, 7)
   expect Puzzle.deal(:office, 7) != Puzzle.deal(:office, 8)
+}
+
+// A seed that was passed to a friend has to mean the same in a later version.
+test "the first seeds of each level deal what they always have" {
+  checksums = Level.all.map(level => {
+    deals = List.filled_by(10, seed => Puzzle.deal(level, seed))
+    crc.crc32(0, deals.map(puzzle => "{puzzle.cupboard} {puzzle.demands}").join("\n"))
+  })
+
+  expect checksums == [3469321688, 2647422854, 874073262, 3145316602, 595594217, 4074721995]
+}
+
+test "at each level, the cook may want the soup tub leakproof, as in the spec" {
+  level = each(Level.all)
+  expect any seed in 0..50 {
+    Puzzle.deal(level, seed).demands.has(:covered(:soup, :leakproof))
+  }
 }
 
 fn place<T: Equal + Copy>(ranking: [T], partner: T?) -> Int {
