@@ -31,4 +31,4 @@
 - `new` and `next` deal with the next seed, and can't be undone. At the last level, `next` stays there. A level and a seed always give the same cupboard.
 - Commands ignore case, and a comma counts as a space. Any start of a name will do, a container's name is its first word, and either partner may come first. An empty line shows the cupboard.
 - Among the names in a move, `put`, `the`, `lid`, `on`, `and` and any container's second word are skipped. Any other command is refused unless it's the whole line.
-- Nothing is saved. The game exits with 0 at `quit` or the end of its input, and with 2 for a wrong option or unreadable input.
+- Nothing is saved. The game exits with 0 at `quit` or the end of its input, and with 2 for a wrong option or unreadable input. If its output is lost, it plays on, and at the end says so and exits with 101. A closed pipe ends it at once, with 141.

@@ -20,6 +20,19 @@ code=0
 "$PROGRAM" --seed 1 < . > out 2> err || code=$?
 [ "$code" = 2 ] || { echo "unreadable input exited with $code"; exit 1; }
 
+# Output that can't be written exits with 101.
+code=0
+"$PROGRAM" --seed 1 < /dev/null >&- 2> err || code=$?
+[ "$code" = 101 ] || { echo "lost output exited with $code"; exit 1; }
+
+# Without a seed the games differ, and the seed in a heading deals its game again.
+for game in 1 2 3; do
+  "$PROGRAM" < /dev/null > "game$game"
+  seed=$(sed -n 's/.*(seed \([0-9]*\)).*/\1/p' "game$game")
+  "$PROGRAM" --seed "$seed" < /dev/null | cmp - "game$game"
+done
+if cmp -s game1 game2 && cmp -s game2 game3; then echo "three games had one seed"; exit 1; fi
+
 # Each answer arrives while the input is still open, even through a pipe.
 mkfifo typed shown
 timeout 60 "$PROGRAM" --seed 1 < typed > shown &
