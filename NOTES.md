@@ -4,6 +4,8 @@
 - May a ranking have ties? The spec says "strictly prefer", but never mentions a tie. Rankings here have none, because with ties there may be no circle of exchanges between two peaceful arrangements.
 - Does a container rank the lids that don't fit it? Here it doesn't, since they could never be its partner.
 - What is a hint before there is peace? The spec only gives hints between peaceful arrangements. Until then, a hint here names one pair of the nearest peaceful arrangement.
+- Should an empty cupboard list its elopements? The spec says to report any such pair. Here one line stands for them all, since the list would only repeat the rankings.
+- Can a single elope, and can a win leave something over? The spec says both "their partners" and "their present situation". Here the answer to both is yes. The alternative is to deal as many lids as containers, and to want them all paired.
 
 ## Rules that must always hold
 1. Nothing has more than one partner.

@@ -55,6 +55,7 @@ These proofs begin once a line has been read as a command, and stop before the a
 
 **Only tested:**
 - Commands are read rightly, and the screen says what was found. A referee plays whole games, and judges them from the printed text and its own record of what it typed.
+- No line crashes the game. That's proved only of finding a hint and following it.
 - Dealing ends, with as many lids and containers as the level says.
 - A level and a seed always give the same cupboard.
 - The options, exiting after `quit`, the exit codes, and that each answer arrives at once.
