@@ -1,11 +1,7 @@
 # Notes
 
 ## Open questions
-- May a ranking have ties? The spec says "strictly prefer", but never mentions a tie. Rankings here have none, because with ties there may be no circle of exchanges between two peaceful arrangements.
-- Does a container rank the lids that don't fit it? Here it doesn't, since they could never be its partner.
-- What is a hint before there is peace? The spec only gives hints between peaceful arrangements. Until then, a hint here names one pair of the nearest peaceful arrangement.
-- Should an empty cupboard list its elopements? The spec says to report any such pair. Here one line stands for them all, since the list would only repeat the rankings.
-- Can a single elope, and can a win leave something over? The spec says both "their partners" and "their present situation". Here the answer to both is yes. The alternative is to deal as many lids as containers, and to want them all paired.
+None.
 
 ## Rules that must always hold
 1. Nothing has more than one partner.
@@ -15,15 +11,28 @@
 5. Any peaceful arrangement that meets the cook's demands wins, and nothing else does.
 6. A hint's circle of exchanges never breaks the peace.
 7. If I keep following the hints, I win.
+8. `circles` lists every open circle once, and nothing else, and a hint's circle is always among them.
+9. After a `propose` or a `circle` that isn't refused, nobody elopes.
+10. I can always make par with `propose` and `circle` alone, and can never beat it that way.
 
 ## Other rules
-- Being single is worse than any partner that fits, so singles can elope. An arrangement may be peaceful with something left over, as at levels 3 to 5.
+- A ranking has no ties, and a container ranks only the lids that fit it.
+- Being single is worse than any partner that fits, so singles can elope. An arrangement may be peaceful, and may win, with something left over, as at levels 3 to 5.
 - While no lid is on anything, one line says that all who fit would elope, in place of listing them.
 - A new pair leaves both old partners single.
 - The pairs on one line are one move, made from left to right. If any is refused, none is made.
 - A `swap` is refused unless its lids are all different, each is on a container, and each fits the next one's.
+- `propose lids` and `propose containers` make, from any arrangement, the peace in which everything on that side has the best partner that it has in any peace.
+- A circle is open if it leads to another peace, with no third peace between the two. A peace is between them if every lid ranks its container there between its two containers in them, ends included. Singles take no part.
+- `circles` lists the open circles of any peace, even a win. Each begins with its alphabetically first lid, and each lid takes the next one's container. Those in which the lids move up come first, then the others, each group alphabetically by first lid. They're numbered from 1.
+- Under a circle, in the list or in a hint, come the demands that it would newly meet or newly break, in the cook's order, each by its first sentence.
+- `circle 2` takes that circle of the present peace, whether or not they've been listed.
+- Without peace, `circles`, and `circle` with a number, say to make peace first. Any other wrong line whose first word is `circle` or `propose` gets that command's advice, as does a number that isn't listed. A number is any run of digits, with or without a sign.
+- `propose`, `circles` and `circle` don't count as hints.
+- Before there's peace, a hint names one pair of the nearest peace. After that it shows a circle, with its number in the list.
 - A hint can be followed only until the lids next move.
-- A move that changes nothing isn't a step for `undo`.
+- Every move that changes something counts one, whatever its command, even after a win. A move that changes nothing doesn't count, and isn't a step for `undo`. `undo` neither counts nor gives a move back. Each deal starts at 0.
+- Par is the fewest moves that win from the empty cupboard by `propose` and `circle` alone, starting from whichever side is better. The heading shows the moves and par, and a win says how they compare. Pairing by hand can beat par.
 - A demand is for a kind of lid on a container, for a pair to be kept apart, or for something to get one of its top choices. Being single meets only the second kind.
 - Every cupboard has a soup tub, and everything in it has at least two choices.
 - Every demand matters: without it, some other peaceful arrangement would win. The peace that's best for the lids never wins, and nor does the one that's best for the containers.
@@ -31,6 +40,6 @@
 - A win says how many hints were taken. Asking twice without moving counts once, and `undo` doesn't give a hint back.
 - The player may keep moving after a win, and may go to any level without one.
 - `new` and `next` deal with the next seed, and can't be undone. At the last level, `next` stays there. A level and a seed always give the same cupboard.
-- Commands ignore case, and a comma counts as a space. Any start of a name will do, a container's name is its first word, and either partner may come first. An empty line shows the cupboard.
+- Commands ignore case, and a comma counts as a space. Any start of a name will do, a side's too, a container's name is its first word, and either partner may come first. An empty line shows the cupboard.
 - Among the names in a move, `put`, `the`, `lid`, `on`, `and` and any container's second word are skipped. Any other command is refused unless it's the whole line.
 - Nothing is saved. The game exits with 0 at `quit` or the end of its input, and with 2 for a wrong option or unreadable input. If its output is lost, it plays on, and at the end says so and exits with 101. A closed pipe ends it at once, with 141.
