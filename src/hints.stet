@@ -1,5 +1,5 @@
 // The next step from any arrangement toward a win.
-part good_hints, proofs/hints, proofs/rotations, proofs/sides
+part good_hints, proofs/hints, proofs/rotations
 
 import ./arrangement { Arrangement, following, has_no_rival, only_the_circle_moves }
 import ./cupboard { Cupboard, elopes_by_gain, elopes_by_regret, equals_stand_alike, has_no_ties }
@@ -7,6 +7,10 @@ import ./demands { is_solution }
 import ./kitchenware { Lid, Pair }
 import ./puzzle { Puzzle }
 import ./search { lists_every_peace }
+import ./sides {
+  Side, counts_members, elopes_by_wants, keeps_partnered, losers_pair_with_winners,
+  same_things_are_single,
+}
 
 pub type Hint =
   | nudge(Pair)         // a step toward peace

@@ -1,19 +1,17 @@
 // How two peaceful arrangements compare. Each fact holds for the lids and for the containers, so
 // it's stated for a side. `from` and `to` are always peaceful.
-part of hints
+part of sides
 
-type Side = lids | containers
-
-spec fn Side.other(self) -> Side {
+pub spec fn Side.other(self) -> Side {
   if self is :lids { :containers } else { :lids }
 }
 
 // Identifies the pair's member on this side.
-spec fn Side.member(self, pair: Pair) -> Int {
+pub spec fn Side.member(self, pair: Pair) -> Int {
   if self is :lids { Int(pair.lid) } else { Int(pair.container) }
 }
 
-spec fn Side.regret(self, cupboard: Cupboard, pair: Pair) -> Int {
+pub spec fn Side.regret(self, cupboard: Cupboard, pair: Pair) -> Int {
   opaque
 
   claim result >= 0
@@ -25,19 +23,19 @@ spec fn Side.regret(self, cupboard: Cupboard, pair: Pair) -> Int {
 }
 
 // The pair's member on this side is in one of the pairs.
-spec fn Side.is_among(self, pairs: [Pair], pair: Pair) -> Bool {
+pub spec fn Side.is_among(self, pairs: [Pair], pair: Pair) -> Bool {
   any held in pairs { @member(held) == @member(pair) }
 }
 
 // The pair's member on this side would rather have the pair than what it has.
-spec fn Side.wants(self, cupboard: Cupboard, present: Arrangement, pair: Pair) -> Bool {
+pub spec fn Side.wants(self, cupboard: Cupboard, present: Arrangement, pair: Pair) -> Bool {
   every held in present.pairs {
     @member(held) != @member(pair) or @regret(cupboard, pair) < @regret(cupboard, held)
   }
 }
 
 // The pairs of `from` that this side would be sorry to lose.
-spec fn Side.losses(self, cupboard: Cupboard, from: Arrangement, to: Arrangement) -> [Pair] {
+pub spec fn Side.losses(self, cupboard: Cupboard, from: Arrangement, to: Arrangement) -> [Pair] {
   opaque
 
   claim every pair: Pair {
@@ -49,7 +47,7 @@ spec fn Side.losses(self, cupboard: Cupboard, from: Arrangement, to: Arrangement
   from.pairs.keys().filter(pair => @wants(cupboard, to, pair))
 }
 
-proof fn elopes_by_wants(side: Side, cupboard: Cupboard, present: Arrangement, pair: Pair) {
+pub proof fn elopes_by_wants(side: Side, cupboard: Cupboard, present: Arrangement, pair: Pair) {
   claim cupboard.prefer_each_other(present, pair)
     == (cupboard.fits(pair)
       and side.wants(cupboard, present, pair)
@@ -84,7 +82,7 @@ proof fn partner_gains(
 
 // So there are as many winners on one side as losers on the other, and they only pair with each
 // other.
-proof fn losers_pair_with_winners(
+pub proof fn losers_pair_with_winners(
   side: Side,
   cupboard: Cupboard,
   from: Arrangement,
@@ -112,7 +110,7 @@ proof fn losers_pair_with_winners(
 }
 
 // The pigeonhole principle, for some pairs of an arrangement.
-proof fn counts_members(side: Side, whole: Arrangement, pairs: [Pair], others: [Pair]) {
+pub proof fn counts_members(side: Side, whole: Arrangement, pairs: [Pair], others: [Pair]) {
   require pairs.all_distinct(pair => pair)
   require every pair in pairs { whole.pairs.has(pair) and side.is_among(others, pair) }
 
@@ -125,7 +123,7 @@ proof fn counts_members(side: Side, whole: Arrangement, pairs: [Pair], others: [
   pigeonhole(pairs, pair => side.member(pair), others.map(pair => side.member(pair)))
 }
 
-spec fn keeps_partnered(from: Arrangement, to: Arrangement) -> Bool {
+pub spec fn keeps_partnered(from: Arrangement, to: Arrangement) -> Bool {
   every held in from.pairs {
     (any pair in to.pairs { pair.lid == held.lid })
       and any pair in to.pairs { pair.container == held.container }
@@ -133,7 +131,7 @@ spec fn keeps_partnered(from: Arrangement, to: Arrangement) -> Bool {
 }
 
 // This is the rural hospitals theorem.
-proof fn same_things_are_single(cupboard: Cupboard, from: Arrangement, to: Arrangement) {
+pub proof fn same_things_are_single(cupboard: Cupboard, from: Arrangement, to: Arrangement) {
   require cupboard.is_stable(from), cupboard.is_stable(to)
 
   claim keeps_partnered(from, to)
