@@ -1,12 +1,14 @@
 // Reads what the player typed.
 import ./kitchenware { Container, Lid, Pair }
 import ./levels { Level }
+import ./sides { Side }
 
 pub type Command =
   | put(List<Pair>)
   | exchange(List<Lid>)
   | lift(Lid)
   | clear
+  | propose(Side)
   | undo
   | hint
   | follow
@@ -21,6 +23,7 @@ pub table Mistake | message: Str {
   bad_swap        | `Name two or more lids, as in "swap amber cork".`
   bad_lift        | `Name one lid, as in "lift amber".`
   bad_level       | `The levels go from 1 to 6, as in "new 3".`
+  bad_side        | `Type "propose lids" or "propose containers".`
 }
 
 pub const help = """
@@ -33,6 +36,7 @@ pub const help = """
     swap a c f     each lid takes the next one's container, in a circle
     lift amber     take a lid off
     clear          take all the lids off
+    propose lids   make the peace that's best for the lids, or for the containers
     undo           take back a move
     hint           show a step toward peace, or from there, a circle of exchanges
     follow         do what the hint said
@@ -57,6 +61,8 @@ pub fn parse(line: Str) -> Command {
     ["new"] => :deal(none)
     ["new", number] => :deal(level_named(number) else fail Mistake.bad_level)
     ["new", ..] => fail Mistake.bad_level
+    ["propose", side] => :propose(side_named(side) else fail Mistake.bad_side)
+    ["propose", ..] => fail Mistake.bad_side
     ["lift", ..] => :lift(parse_lid(words[1..]) else fail Mistake.bad_lift)
     ["swap", ..] => :exchange(parse_circle(words[1..]) else fail Mistake.bad_swap)
     else => :put(parse_pairs(words) else fail Mistake.not_understood)
@@ -76,6 +82,8 @@ fn lid_named(prefix: Str) -> Lid? { Lid.all.first_where(lid => lid.name.starts_w
 fn container_named(prefix: Str) -> Container? {
   Container.all.first_where(container => container.name.starts_with(prefix))
 }
+
+fn side_named(prefix: Str) -> Side? { Side.all.first_where(side => side.name.starts_with(prefix)) }
 
 fn level_named(number: Str) -> Level? { Level.numbered(try number.to_int()) }
 

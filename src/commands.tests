@@ -20,6 +20,11 @@ expect parse("lift the hinged lid") == :lift(:hinged)
 expect parse("new") == :deal(none) and parse("new 3") == :deal(:office)
 expect parse("") == :look
 
+test "any start of a side's name will do" {
+  side = each(Side.all)
+  expect parse("Propose {side.name.first_bytes(each(1..=10))}") == :propose(side)
+}
+
 test "each mistake gets its own advice" {
   for line in ["amber", "amber cork", "a s c", "amber soups", "put the lid on", "é 汤"] {
     expect parse(line) fails :not_understood
@@ -30,10 +35,14 @@ test "each mistake gets its own advice" {
   for line in ["new 0", "new 7", "new x", "new level 3", "new 99999999999999999999"] {
     expect parse(line) fails :bad_level
   }
+
+  for line in ["propose", "propose soup", "propose lidss", "propose the lids", "propose l c"] {
+    expect parse(line) fails :bad_side
+  }
 }
 
 const vocabulary = """
-  look clear undo hint follow next new help ? quit q exit lift swap 3
+  look clear undo hint follow next new help ? quit q exit lift swap propose 3
   put the lid on and jar tub
   amber cork jam soup
   """
@@ -56,6 +65,7 @@ fn asks_for(line: Str, command: Command) -> Bool {
     :exchange(lids) => words[0] == "swap" and names_just(words[1..], lids, [])
     :lift(lid) => words[0] == "lift" and names_just(words[1..], [lid], [])
     :clear => words is ["clear"]
+    :propose(side) => words is ["propose", start] and side.name.starts_with(start)
     :undo => words is ["undo"]
     :hint => words is ["hint"]
     :follow => words is ["follow"]

@@ -7,6 +7,7 @@ import ./demands { is_solution }
 import ./hints { Hint, next_hint }
 import ./kitchenware { Container, Lid, Pair }
 import ./puzzle { Puzzle }
+import ./sides { Side }
 
 pub type Refusal =
   | no_such_lid(Lid)
@@ -106,6 +107,12 @@ pub fn Game.clear(edit self) {
   claim @has_cleared(old self)
 
   @move_to(Arrangement())
+}
+
+pub fn Game.propose(edit self, side: Side) {
+  claim @has_proposed(old self, side)
+
+  @move_to(side.best_peace(@puzzle.cupboard, @puzzle.peaces))
 }
 
 pub fn Game.undo(edit self) {

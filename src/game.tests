@@ -46,6 +46,18 @@ test "undo goes back to the start, and skips moves that changed nothing" {
   expect game.undo() fails :nothing_to_undo
 }
 
+test "a proposal is one move from any arrangement, or none if it changes nothing" {
+  var game = peaceful_game()
+  game.ask_for_hint()
+  game.propose(:lids)
+  expect game.past.size == 1 and game.hint is not none
+  game.lift(:foil)
+  game.propose(:containers)
+  expect game.present == fixtures.best_for_containers() and game.hints_taken == 1
+  game.undo()
+  expect game.present == arranged([(:amber, :jam), (:bamboo, :soup)])
+}
+
 test "a hint counts once, and can be followed" {
   var game = peaceful_game()
   game.ask_for_hint()

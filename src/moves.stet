@@ -54,6 +54,10 @@ pub spec fn Game.has_cleared(self, before: Game) -> Bool {
   @is_one_move_from(before) and @present.pairs.is_empty()
 }
 
+pub spec fn Game.has_proposed(self, before: Game, side: Side) -> Bool {
+  @is_one_move_from(before) and side.likes_best(@puzzle.cupboard, @present)
+}
+
 pub spec fn Game.has_undone(self, before: Game) -> Bool {
   identical(@puzzle, before.puzzle)
     and identical(@past + [@present], before.past)

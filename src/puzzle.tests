@@ -1,6 +1,7 @@
 import crc
 import ./fixtures { love_triangle, spare_lid }
 import ./kitchenware { Pair }
+import ./sides { Side }
 
 test "demands that no peaceful arrangement meets don't make a puzzle" {
   expect Puzzle.of(spare_lid(), [:covered(:soup, :heatproof)]) is none
@@ -50,6 +51,12 @@ fn is_best_for_containers(puzzle: Puzzle, best: Arrangement) -> Bool {
   puzzle.peaces.all(other => puzzle.cupboard.containers.all((container, ranking) => {
     place(ranking, best.lid_of(container)) <= place(ranking, other.lid_of(container))
   }))
+}
+
+test "each side proposes the peace that's best for all of its members" {
+  puzzle = Puzzle.deal(each(Level.all), each(0..10))
+  expect is_best_for_lids(puzzle, Side.lids.best_peace(puzzle.cupboard, puzzle.peaces))
+  expect is_best_for_containers(puzzle, Side.containers.best_peace(puzzle.cupboard, puzzle.peaces))
 }
 
 // The promises of NOTES.md, in their own words and without the cook's code.

@@ -22,7 +22,7 @@ spec fn Session.allows(self, command: Command) -> Bool {
     :lift(lid) => @game.can_lift(lid)
     :undo => not @game.past.is_empty()
     :follow => @game.hint is not none
-    :clear | :hint | :look | :deal(_) | :next_level | :help | :quit => true
+    :clear | :propose(_) | :hint | :look | :deal(_) | :next_level | :help | :quit => true
   }
 }
 
@@ -43,6 +43,7 @@ spec fn Session.has_obeyed(self, before: Session, command: Command) -> Bool {
     :exchange(lids) => @game.has_exchanged(before.game, lids)
     :lift(lid) => @game.has_lifted(before.game, lid)
     :clear => @game.has_cleared(before.game)
+    :propose(side) => @game.has_proposed(before.game, side)
     :undo => @game.has_undone(before.game)
     :hint => @game.has_hinted(before.game)
     :follow => @game.has_followed(before.game)
@@ -76,6 +77,7 @@ fn Session.obey(edit self, command: Command) -> Text {
     :exchange(lids) => @game.exchange(lids)
     :lift(lid) => @game.lift(lid)
     :clear => @game.clear()
+    :propose(side) => @game.propose(side)
     :undo => @game.undo()
     :hint => {
       @game.ask_for_hint()

@@ -3,6 +3,32 @@ part proofs/sides
 
 import ./arrangement { Arrangement }
 import ./cupboard { Cupboard, elopes_by_regret, has_no_ties }
-import ./kitchenware { Pair }
+import ./kitchenware { Container, Lid, Pair }
+import ./search { lists_every_peace }
 
 pub type Side = lids | containers
+
+// It's a peace, and nothing on this side has a better partner in any other.
+pub spec fn Side.likes_best(self, cupboard: Cupboard, best: Arrangement) -> Bool {
+  cupboard.is_stable(best) and every other: Arrangement {
+    not cupboard.is_stable(other) or match self {
+      :lids => every lid: Lid { cupboard.lid_gain(lid, best, other) <= 0 }
+      :containers => every container: Container {
+        cupboard.container_gain(container, best, other) <= 0
+      }
+    }
+  }
+}
+
+// The peace that's best for the containers is the one that's worst for the lids.
+pub fn Side.best_peace(self, cupboard: Cupboard, peaces: [Arrangement]) -> Arrangement {
+  proved require lists_every_peace(cupboard, peaces), peaces.size > 0
+  claim @likes_best(cupboard, result)
+
+  best = match self {
+    :lids => peaces.min_by(peace => cupboard.regrets(peace).sum())
+    :containers => peaces.max_by(peace => cupboard.regrets(peace).sum())
+  }
+
+  best else panic("a puzzle has a peaceful arrangement")
+}
