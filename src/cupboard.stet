@@ -125,13 +125,17 @@ pub spec fn Cupboard.gap(self, from: Arrangement, to: Arrangement) -> Int {
   @lids.entry_list().sum(entry => @lid_gain(entry.key, from, to).abs())
 }
 
+pub fn Cupboard.regret_of(self, lid: Lid, partner: Container?) -> Int {
+  claim result == @lid_regret(lid, partner)
+
+  ranking = @lids.get(lid) else return 0
+  ranking.count(container => prefers(ranking, container, partner))
+}
+
 // For each lid, how many containers it would rather be on.
 pub fn Cupboard.regrets(self, arrangement: Arrangement) -> List<Int> {
   claim result
     == @lids.entry_list().map(entry => @lid_regret(entry.key, arrangement.container_of(entry.key)))
 
-  @lids.map((lid, ranking) => {
-    partner = arrangement.container_of(lid)
-    Int(ranking.count(container => prefers(ranking, container, partner)))
-  })
+  @lids.map((lid, _) => @regret_of(lid, arrangement.container_of(lid)))
 }

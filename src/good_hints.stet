@@ -1,10 +1,6 @@
 // What a hint has to be, and how progress toward a win is measured. Only claims use these.
 part of hints
 
-spec fn is_circle(from: Arrangement, pairs: [Pair]) -> Bool {
-  pairs.size >= 2 and from.goes_round(pairs)
-}
-
 pub spec fn Hint.suits(self, puzzle: Puzzle, present: Arrangement) -> Bool {
   cupboard = puzzle.cupboard
   if is_solution(cupboard, puzzle.demands, present) { return false }

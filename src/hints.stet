@@ -2,6 +2,7 @@
 part good_hints, proofs/hints, proofs/rotations
 
 import ./arrangement { Arrangement, following, has_no_rival, only_the_circle_moves }
+import ./circles { first_circle, is_circle }
 import ./cupboard { Cupboard, elopes_by_gain, elopes_by_regret, equals_stand_alike, has_no_ties }
 import ./demands { is_solution }
 import ./kitchenware { Lid, Pair }
@@ -162,43 +163,4 @@ fn distance(cupboard: Cupboard, from: Arrangement, to: Arrangement) -> Int {
   }
 
   total
-}
-
-// All peaceful arrangements leave the same things single, so two of them differ only by circles of
-// exchanges. Returns one of those, or none if they're the same.
-fn first_circle(from: Arrangement, to: Arrangement) -> List<Pair>? {
-  claim terminates
-  claim (result is none) == every new in to.pairs { from.pairs.has(new) }
-  claim if result is some(pairs) {
-    is_circle(from, pairs) and every new in pairs { to.pairs.has(new) }
-  }
-
-  var pair = try new_pairs(from, to).first()
-  var circle = List<Pair>()
-  while not circle.has(pair) {
-    invariant to.pairs.has(pair) and not from.pairs.has(pair)
-    invariant every new in circle { to.pairs.has(new) }
-    invariant circle.all_distinct(new => new.lid)
-    invariant every at in 0..circle.size {
-      from.lid_of(circle[at].container)
-        == if at + 1 < circle.size { circle[at + 1].lid } else { pair.lid }
-    }
-
-    decreases Lid.all.size - circle.size
-
-    proof pigeonhole_in_range(circle, new => Int(new.lid), 0, Lid.all.size)
-    prove circle.size <= Lid.all.size
-    circle.push(pair)
-    prove if keeps_partnered(to, from) { from.lid_of(pair.container) is not none }
-    lid = from.lid_of(pair.container) else panic("every peace covers the same containers")
-    prove if keeps_partnered(from, to) { to.container_of(lid) is not none }
-    container = to.container_of(lid) else panic("every peace uses the same lids")
-    pair = Pair { lid, container }
-  }
-
-  prove every at in 1..circle.size { circle[at] != pair } by {
-    prove circle[at - 1].container != circle[circle.size - 1].container
-  }
-
-  circle
 }

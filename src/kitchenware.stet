@@ -35,6 +35,9 @@ pub fn all_pairs() -> List<Pair> {
   Lid.all.flat_map(lid => Container.all.map(container => Pair { lid, container }))
 }
 
+// Circles are put in alphabetical order by their lids' places in the table.
+expect Lid.all.map(lid => lid.name).is_sorted()
+
 test "no two names begin with the same letter" {
   initials = Lid.all.map(lid => lid.name[0]) + Container.all.map(container => container.name[0])
   expect Set.of(initials).size == initials.size
