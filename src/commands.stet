@@ -9,6 +9,8 @@ pub type Command =
   | lift(Lid)
   | clear
   | propose(Side)
+  | circles
+  | circle(Int?)  // It's none if the number is too long for an Int.
   | undo
   | hint
   | follow
@@ -24,6 +26,7 @@ pub table Mistake | message: Str {
   bad_lift        | `Name one lid, as in "lift amber".`
   bad_level       | `The levels go from 1 to 6, as in "new 3".`
   bad_side        | `Type "propose lids" or "propose containers".`
+  bad_circle      | `Name a circle by its number. Type "circles" to list them.`
 }
 
 pub const help = """
@@ -37,6 +40,8 @@ pub const help = """
     lift amber     take a lid off
     clear          take all the lids off
     propose lids   make the peace that's best for the lids, or for the containers
+    circles        list the circles of exchanges that keep the peace
+    circle 2       take one of them
     undo           take back a move
     hint           show a step toward peace, or from there, a circle of exchanges
     follow         do what the hint said
@@ -63,6 +68,9 @@ pub fn parse(line: Str) -> Command {
     ["new", ..] => fail Mistake.bad_level
     ["propose", side] => :propose(side_named(side) else fail Mistake.bad_side)
     ["propose", ..] => fail Mistake.bad_side
+    ["circles"] => :circles
+    ["circle", number] => :circle(circle_number(number))
+    ["circle", ..] => fail Mistake.bad_circle
     ["lift", ..] => :lift(parse_lid(words[1..]) else fail Mistake.bad_lift)
     ["swap", ..] => :exchange(parse_circle(words[1..]) else fail Mistake.bad_swap)
     else => :put(parse_pairs(words) else fail Mistake.not_understood)
@@ -86,6 +94,12 @@ fn container_named(prefix: Str) -> Container? {
 fn side_named(prefix: Str) -> Side? { Side.all.first_where(side => side.name.starts_with(prefix)) }
 
 fn level_named(number: Str) -> Level? { Level.numbered(try number.to_int()) }
+
+fn circle_number(word: Str) -> Int? {
+  word.parse_int() catch problem {
+    if problem is :too_large { none } else { fail Mistake.bad_circle }
+  }
+}
 
 fn pair_named(lid: Str, container: Str) -> Pair? {
   Pair { lid: try lid_named(lid), container: try container_named(container) }

@@ -26,7 +26,9 @@ test "any start of a side's name will do" {
 }
 
 test "each mistake gets its own advice" {
-  for line in ["amber", "amber cork", "a s c", "amber soups", "put the lid on", "é 汤"] {
+  for line in [
+    "amber", "amber cork", "a s c", "amber soups", "put the lid on", "circles 1", "é 汤",
+  ] {
     expect parse(line) fails :not_understood
   }
 
@@ -39,10 +41,14 @@ test "each mistake gets its own advice" {
   for line in ["propose", "propose soup", "propose lidss", "propose the lids", "propose l c"] {
     expect parse(line) fails :bad_side
   }
+
+  for line in ["circle", "circle one", "circle 1 1", "circle 1.5", "circle 99999999999999999999x"] {
+    expect parse(line) fails :bad_circle
+  }
 }
 
 const vocabulary = """
-  look clear undo hint follow next new help ? quit q exit lift swap propose 3
+  look clear undo hint follow next new help ? quit q exit lift swap propose circles circle 3
   put the lid on and jar tub
   amber cork jam soup
   """
@@ -66,6 +72,9 @@ fn asks_for(line: Str, command: Command) -> Bool {
     :lift(lid) => words[0] == "lift" and names_just(words[1..], [lid], [])
     :clear => words is ["clear"]
     :propose(side) => words is ["propose", start] and side.name.starts_with(start)
+    :circles => words is ["circles"]
+    :circle(number) =>
+      words is ["circle", digits] and digits.to_int() is some(typed) and number == typed
     :undo => words is ["undo"]
     :hint => words is ["hint"]
     :follow => words is ["follow"]

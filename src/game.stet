@@ -2,6 +2,7 @@
 part moves
 
 import ./arrangement { Arrangement, exchanged, following }
+import ./circles { open_circles }
 import ./cupboard { Cupboard }
 import ./demands { is_solution }
 import ./hints { Hint, next_hint }
@@ -17,6 +18,8 @@ pub type Refusal =
   | repeated_lid(Lid)
   | nothing_to_undo
   | no_hint_to_follow
+  | no_peace
+  | no_such_circle
 
 spec fn all_fit(cupboard: Cupboard, arrangement: Arrangement) -> Bool {
   every pair in arrangement.pairs { cupboard.fits(pair) }
@@ -113,6 +116,22 @@ pub fn Game.propose(edit self, side: Side) {
   claim @has_proposed(old self, side)
 
   @move_to(side.best_peace(@puzzle.cupboard, @puzzle.peaces))
+}
+
+pub fn Game.circles(self) -> List<List<Pair>> {
+  if not @puzzle.cupboard.is_peaceful(@present) { fail Refusal.no_peace }
+  open_circles(@puzzle.cupboard, @puzzle.peaces, @present)
+}
+
+// The circles are numbered from 1.
+pub fn Game.take_circle(edit self, asked: Int?) {
+  claim succeeds == (old self).can_take_circle(asked)
+  claim if succeeds { @has_taken_circle(old self, asked) } else { identical(self, old self) }
+
+  listed = @circles()
+  number = asked else fail Refusal.no_such_circle
+  if not 1 <= number <= listed.size { fail Refusal.no_such_circle }
+  @put(listed[number - 1])
 }
 
 pub fn Game.undo(edit self) {

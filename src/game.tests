@@ -58,6 +58,16 @@ test "a proposal is one move from any arrangement, or none if it changes nothing
   expect game.present == arranged([(:amber, :jam), (:bamboo, :soup)])
 }
 
+test "a circle is one move, even after a win" {
+  var game = peaceful_game()
+  game.take_circle(1)
+  expect game.is_won() and game.hints_taken == 0
+  game.take_circle(2)
+  expect game.present == fixtures.best_for_containers()
+  game.undo()
+  expect game.present == compromise()
+}
+
 test "a hint counts once, and can be followed" {
   var game = peaceful_game()
   game.ask_for_hint()

@@ -58,6 +58,17 @@ pub spec fn Game.has_proposed(self, before: Game, side: Side) -> Bool {
   @is_one_move_from(before) and side.likes_best(@puzzle.cupboard, @present)
 }
 
+pub spec fn Game.can_take_circle(self, asked: Int?) -> Bool {
+  @circles() returns listed and asked is some(number) and 1 <= number <= listed.size
+}
+
+pub spec fn Game.has_taken_circle(self, before: Game, asked: Int?) -> Bool {
+  before.circles() returns listed
+    and asked is some(number)
+    and 1 <= number <= listed.size
+    and @has_put(before, listed[number - 1])
+}
+
 pub spec fn Game.has_undone(self, before: Game) -> Bool {
   identical(@puzzle, before.puzzle)
     and identical(@past + [@present], before.past)

@@ -20,6 +20,8 @@ spec fn Session.allows(self, command: Command) -> Bool {
     :put(pairs) => @game.can_put(pairs)
     :exchange(lids) => @game.can_exchange(lids)
     :lift(lid) => @game.can_lift(lid)
+    :circles => @game.puzzle.cupboard.is_stable(@game.present)
+    :circle(number) => @game.can_take_circle(number)
     :undo => not @game.past.is_empty()
     :follow => @game.hint is not none
     :clear | :propose(_) | :hint | :look | :deal(_) | :next_level | :help | :quit => true
@@ -44,11 +46,12 @@ spec fn Session.has_obeyed(self, before: Session, command: Command) -> Bool {
     :lift(lid) => @game.has_lifted(before.game, lid)
     :clear => @game.has_cleared(before.game)
     :propose(side) => @game.has_proposed(before.game, side)
+    :circle(number) => @game.has_taken_circle(before.game, number)
     :undo => @game.has_undone(before.game)
     :hint => @game.has_hinted(before.game)
     :follow => @game.has_followed(before.game)
     :deal(_) | :next_level => @game.is_fresh()
-    :look | :help | :quit => identical(@game, before.game)
+    :circles | :look | :help | :quit => identical(@game, before.game)
   }
 }
 
@@ -78,6 +81,8 @@ fn Session.obey(edit self, command: Command) -> Text {
     :lift(lid) => @game.lift(lid)
     :clear => @game.clear()
     :propose(side) => @game.propose(side)
+    :circles => return view.circle_list(@game)
+    :circle(number) => @game.take_circle(number)
     :undo => @game.undo()
     :hint => {
       @game.ask_for_hint()

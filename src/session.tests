@@ -60,6 +60,15 @@ test "a refusal gives its own reason, and names what was typed" {
     == "The bamboo lid doesn't fit the rice pan, however hard you press."
 }
 
+test "any number needs peace first, and then has to be in the list" {
+  var session = Session(:student, 1)
+  line = "circle {each("0", "2", "-1", "-9223372036854775808", "99999999999999999999")}"
+  expect session.answer(line) == `Make peace first, by hand or by "propose lids".`
+  screen = session.answer("propose lids")
+  expect session.answer(line) == `Name a circle by its number. Type "circles" to list them.`
+  expect session.answer("look") == screen
+}
+
 test "a win says where to go from there" {
   (level, advice) = each(
     (Level.student, `Type "next" for The Newlyweds' Drawer.`),

@@ -1,6 +1,8 @@
 // The words that the player reads. Each text is whole lines, without the last line feed.
 import unicode
 import ./arrangement { Arrangement }
+import ./circles { lids_move_up }
+import ./commands { Mistake }
 import ./cupboard { Cupboard }
 import ./demands { Demand }
 import ./game { Game, Refusal }
@@ -58,14 +60,23 @@ fn checklist(game: Game) -> Text {
 }
 
 fn demand_text(demand: Demand) -> Text {
+  reason = match demand {
+    :covered(_, _) => return first_sentence(demand)
+    :apart(pair) => gossip.offense(pair.lid)
+    :pampered_lid(lid, _) => gossip.lid_plea(lid)
+    :pampered_container(container, _) => gossip.container_plea(container)
+  }
+
+  "{first_sentence(demand)} {reason}"
+}
+
+fn first_sentence(demand: Demand) -> Text {
   match demand {
     :covered(container, quality) =>
       "Keep the {container.title} covered by something {quality.name}."
-    :apart(Pair { lid, container }) =>
-      "Keep the {lid.name} lid off the {container.title}. {gossip.offense(lid)}"
-    :pampered_lid(lid, top) => "Give the {lid.name} lid {favorites(top)}. {gossip.lid_plea(lid)}"
-    :pampered_container(container, top) =>
-      "Give the {container.title} {favorites(top)}. {gossip.container_plea(container)}"
+    :apart(Pair { lid, container }) => "Keep the {lid.name} lid off the {container.title}."
+    :pampered_lid(lid, top) => "Give the {lid.name} lid {favorites(top)}."
+    :pampered_container(container, top) => "Give the {container.title} {favorites(top)}."
   }
 }
 
@@ -112,6 +123,36 @@ fn either(names: [Str]) -> Text {
   if last == 0 { names[last] } else { "{names[..last].join(", ")} or {names[last]}" }
 }
 
+// Fails unless there's peace.
+pub fn circle_list(game: Game) -> Text {
+  var lines: List<Text> = ["CIRCLES that keep the peace"]
+  for at, circle in game.circles() {
+    side = if lids_move_up(game.puzzle.cupboard, game.present, circle) {
+      "lids"
+    } else {
+      "containers"
+    }
+
+    lines.push("  {at + 1}. The {side} move up:")
+    exchanges = circle.map(pair => "{pair.lid.name} to {pair.container.name}")
+    lines.push("     {exchanges.join(", ")}")
+    for effect in effects(game, circle) { lines.push("     {effect}") }
+  }
+
+  lines.push(`Take one by its number, as in "circle 1".`)
+  lines.join("\n")
+}
+
+// A line for each demand that the circle would newly meet or newly break.
+fn effects(game: Game, circle: [Pair]) -> List<Text> {
+  next = game.present.after(circle)
+  game.puzzle.demands.filter_map(demand => {
+    will_be_met = demand.is_met(game.puzzle.cupboard, next)
+    if will_be_met == demand.is_met(game.puzzle.cupboard, game.present) { return none }
+    "{if will_be_met { "meets" } else { "breaks" }}: {first_sentence(demand)}"
+  })
+}
+
 pub fn hint_text(game: Game) -> Text {
   hint = game.hint else return "You've already won. Don't touch anything."
   match hint {
@@ -155,5 +196,7 @@ pub fn refusal_text(refusal: Refusal) -> Text {
     :repeated_lid(lid) => "The {lid.name} lid can only be in a circle once."
     :nothing_to_undo => "There's nothing to undo."
     :no_hint_to_follow => "Ask for a \"hint\" first."
+    :no_peace => `Make peace first, by hand or by "propose lids".`
+    :no_such_circle => Mistake.bad_circle.message
   }
 }

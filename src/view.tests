@@ -1,4 +1,5 @@
 import ./fixtures { arranged, best_for_containers, best_for_lids, compromise, soup_puzzle }
+import ./puzzle { Puzzle }
 
 fn game_at(arrangement: Arrangement) -> Game {
   var game = Game(soup_puzzle())
@@ -45,6 +46,33 @@ test "a circle says who takes what from whom, and which side gains" {
     """
   game.follow_hint()
   expect verdict(game).starts_with("YOU WIN, with 1 hint!")
+}
+
+test "the list gives what each circle would newly meet or break, in the cook's order" {
+  demands: List<Demand> = [
+    :apart(Pair { lid: :amber, container: :soup }),
+    :pampered_lid(:amber, 2),
+    :pampered_lid(:foil, 1),
+  ]
+  var game = Game(Puzzle.of(fixtures.love_triangle(), demands) else panic("the lids' best wins"))
+  game.put(compromise().pairs.keys())
+  expect circle_list(game) == """
+    CIRCLES that keep the peace
+      1. The lids move up:
+         amber to jam, foil to pie, bamboo to soup
+         meets: Keep the amber lid off the soup tub.
+         meets: Give the foil lid its first choice.
+      2. The containers move up:
+         amber to pie, bamboo to jam, foil to soup
+         meets: Keep the amber lid off the soup tub.
+         breaks: Give the amber lid one of its top 2.
+    Take one by its number, as in "circle 1".
+    """
+  game.take_circle(2)
+  expect effects(game, game.circles()[0]) == [
+    "breaks: Keep the amber lid off the soup tub.",
+    "meets: Give the amber lid one of its top 2.",
+  ]
 }
 
 expect demand_text(:apart(Pair { lid: :cork, container: :jam }))
