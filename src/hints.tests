@@ -47,7 +47,11 @@ fn expect_hints_win(puzzle: Puzzle, start: Arrangement) {
     visited.push(copy present)
     expect hint.pairs().all(pair => puzzle.cupboard.fits(pair))
     expect (hint is :circle(_)) == puzzle.cupboard.is_peaceful(present)
-    if hint is :circle(circle) { expect_is_circle(puzzle.cupboard, present, circle) }
+    if hint is :circle(circle) {
+      expect_is_circle(puzzle.cupboard, present, circle)
+      expect circles.open_circles(puzzle.cupboard, puzzle.peaces, present).has(circle)
+    }
+
     present = present.after(hint.pairs())
   }
 

@@ -213,10 +213,42 @@ fn Record.play(edit self, edit session: Session, move: Move) {
   @compare(answer)
 }
 
+fn is_effect(line: Str) -> Bool { line.starts_with("meets: ") or line.starts_with("breaks: ") }
+
+// The rows as they would be printed with these couples.
+fn Record.rows_with(self, couples: Set<Couple>) -> List<Row> {
+  var rows = (section(@opening, "LIDS") + section(@opening, "CONTAINERS")).map(read_row)
+  for edit row in rows {
+    for couple in couples {
+      if row.name == couple.lid { row.partner = couple.container }
+      if row.name == couple.container { row.partner = couple.lid }
+    }
+  }
+
+  rows
+}
+
+// The lines that belong under a circle.
+fn Record.effects(self, circle: [Couple]) -> List<Text> {
+  before = @rows_with(@couples)
+  after = @rows_with(@outcome(:put(circle)) else panic("the circle doesn't fit"))
+  var lines = List<Text>()
+  for line in section(@opening, "THE COOK") {
+    demand = line[4..].cut('.').0
+    match (is_obeyed(before, demand), is_obeyed(after, demand)) {
+      (false, true) => lines.push("meets: {demand}.")
+      (true, false) => lines.push("breaks: {demand}.")
+      else => {}
+    }
+  }
+
+  lines
+}
+
 // Judges the words of a circle, and returns the couples that it would make.
 fn read_circle(hint: Str, screen: Str) -> List<Couple> {
   rows = (section(screen, "LIDS") + section(screen, "CONTAINERS")).map(read_row)
-  section(hint, "HINT").map(line => {
+  section(hint, "HINT").filter(line => not is_effect(line)).map(line => {
     [lid, "takes", "the", container, _, "from", holder] =
       line.words().list() else panic("unknown exchange: {line}")
     expect named(rows, container).partner == holder
@@ -239,6 +271,7 @@ fn Record.ask(edit self, edit session: Session) -> Move? {
   if screen.contains("PEACE") {
     advice = read_circle(hint, screen)
     expect advice.size >= 2
+    expect section(hint, "HINT")[advice.size..] == @effects(advice)
     move = :exchange(advice.map(couple => couple.lid))
   } else {
     [_, "make", "peace", "first.", "Try", "the", lid, "lid", "on", "the", container, ..] =

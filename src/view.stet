@@ -1,7 +1,7 @@
 // The words that the player reads. Each text is whole lines, without the last line feed.
 import unicode
 import ./arrangement { Arrangement }
-import ./circles { lids_move_up }
+import ./circles { lids_move_up, open_circles }
 import ./commands { Mistake }
 import ./cupboard { Cupboard }
 import ./demands { Demand }
@@ -160,27 +160,30 @@ pub fn hint_text(game: Game) -> Text {
       HINT: make peace first. Try the {pair.lid.name} lid on the {pair.container.title}.
       Type "follow", or "{pair.lid.name} {pair.container.name}".
       """
-    :circle(pairs) => circle_text(game.puzzle.cupboard, game.present, pairs)
+    :circle(pairs) => circle_text(game, pairs)
   }
 }
 
-fn circle_text(cupboard: Cupboard, present: Arrangement, circle: [Pair]) -> Text {
+fn circle_text(game: Game, circle: [Pair]) -> Text {
+  Game { puzzle, present, .. } = game
+  at = open_circles(puzzle.cupboard, puzzle.peaces, present).find_where(listed => listed == circle)
+    else panic("a hint's circle is open")
   exchanges = circle.map(pair => {
     holder = present.lid_of(pair.container) else panic("a circle only has covered containers")
     row: List<Text> = [pair.lid.name, "takes the {pair.container.title}", "from {holder.name}"]
     row
   })
 
-  lids_gain = cupboard.regrets(present.after(circle)).sum() < cupboard.regrets(present).sum()
-  mood = if lids_gain {
+  details = [indented_table(exchanges)] + effects(game, circle).map(effect => "  {effect}")
+  mood = if lids_move_up(puzzle.cupboard, present, circle) {
     "The lids move up, the containers make do"
   } else {
     "The containers move up, the lids make do"
   }
 
   """
-    HINT: a circle of exchanges
-    {indented_table(exchanges)}
+    HINT: a circle of exchanges (circle {at + 1})
+    {details.join("\n")}
     {mood}, and still nobody elopes.
     Type "follow", or "swap {circle.map(pair => pair.lid.name).join(" ")}".
     """

@@ -37,10 +37,11 @@ test "a circle says who takes what from whom, and which side gains" {
   var game = game_at(best_for_containers())
   game.ask_for_hint()
   expect hint_text(game) == """
-    HINT: a circle of exchanges
+    HINT: a circle of exchanges (circle 1)
       amber   takes the soup tub  from foil
       foil    takes the jam jar   from bamboo
       bamboo  takes the pie dish  from amber
+      meets: Keep the soup tub covered by something leakproof.
     The lids move up, the containers make do, and still nobody elopes.
     Type "follow", or "swap amber foil bamboo".
     """
