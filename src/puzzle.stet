@@ -5,13 +5,15 @@ import ./cook
 import ./cupboard { Cupboard }
 import ./demands { Demand, is_solution, wins }
 import ./levels { Level }
+import ./par { fewest_moves }
 import ./search { lists_every_peace, peaceful_arrangements }
 import ./stocking
 
 pub type Puzzle {
   pub readonly cupboard: Cupboard,
   pub readonly demands: List<Demand>,
-  pub readonly peaces: List<Arrangement>,  // For hints only. A win is judged by the rules.
+  pub readonly peaces: List<Arrangement>,  // For finding the way. A win is judged by the rules.
+  pub readonly par: Int,
 }
   // Every puzzle can be won.
   claim any peace in @peaces { is_solution(@cupboard, @demands, peace) }
@@ -27,7 +29,7 @@ pub fn Puzzle.of(cupboard: Cupboard, demands: [Demand]) -> Puzzle? {
 
   peaces = peaceful_arrangements(cupboard)
   if not peaces.any(peace => wins(cupboard, demands, peace)) { return none }
-  Puzzle { cupboard, demands, peaces }
+  Puzzle { cupboard, demands, peaces, par: fewest_moves(cupboard, demands, peaces) }
 }
 
 // The same level and seed always give the same puzzle.
