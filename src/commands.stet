@@ -33,6 +33,7 @@ pub const help = """
   Pair the lids with containers so that nobody elopes and the cook is satisfied.
   A lid and a container elope if each ranks the other ahead of its [partner].
   Anything that's single will take whatever fits. Something may be left over.
+  Par is the fewest moves that win by "propose" and "circle" alone.
 
     amber soup     put a lid on a container, leaving their old partners single
     a s, c j       the same, by first letters, and several at once

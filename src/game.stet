@@ -31,6 +31,7 @@ pub type Game {
   pub readonly past: List<Arrangement> = [],
   pub readonly hint: Hint? = none,  // shown since the last move
   pub readonly hints_taken: Int = 0,
+  pub readonly moves_made: Int = 0,
 }
   // A lid only ever sits on a container that it fits.
   claim all_fit(@puzzle.cupboard, @present)
@@ -175,13 +176,16 @@ fn Game.move_to(edit self, take next: Arrangement) {
   if next == @present { return }
   @past.push(replace(edit @present, next))
   @hint = none
+  @moves_made = @moves_made.checked_add(1) else too_many_moves()
 }
+
+fn too_many_moves() -> never { panic("nobody makes 2^63 moves") }
 
 // A player who keeps following the hints wins, from any point in any game. The program never calls
 // this: it's here for its claims.
 pub fn follow_hints_to_the_end(edit game: Game) {
   claim terminates
-  claim never panics except [too_many_hints]
+  claim never panics except [too_many_hints, too_many_moves]
   claim succeeds and is_solution(game.puzzle.cupboard, game.puzzle.demands, game.present)
 
   while not game.is_won() {

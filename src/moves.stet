@@ -2,16 +2,21 @@
 part of game
 
 pub spec fn Game.is_fresh(self) -> Bool {
-  @present.pairs.is_empty() and @past.is_empty() and @hint is none and @hints_taken == 0
+  @present.pairs.is_empty()
+    and @past.is_empty()
+    and @hint is none
+    and @hints_taken == 0
+    and @moves_made == 0
 }
 
-// Whatever the move was, it's one step for `undo`, or none if it changed nothing.
+// Whatever the move was, it counts one and is one step for `undo`, unless it changed nothing.
 spec fn Game.is_one_move_from(self, before: Game) -> Bool {
   if @present == before.present { return identical(self, before) }
   identical(@puzzle, before.puzzle)
     and identical(@past, before.past + [before.present])
     and @hint is none
     and @hints_taken == before.hints_taken
+    and @moves_made == before.moves_made + 1
 }
 
 pub spec fn Game.can_put(self, pairs: [Pair]) -> Bool {
@@ -74,6 +79,7 @@ pub spec fn Game.has_undone(self, before: Game) -> Bool {
     and identical(@past + [@present], before.past)
     and @hint is none
     and @hints_taken == before.hints_taken
+    and @moves_made == before.moves_made
 }
 
 // A hint moves nothing, and counts only if it's new.
@@ -81,6 +87,7 @@ pub spec fn Game.has_hinted(self, before: Game) -> Bool {
   identical((@puzzle, @present, @past), (before.puzzle, before.present, before.past))
     and (@hint is none) == is_solution(@puzzle.cupboard, @puzzle.demands, @present)
     and @hints_taken == before.hints_taken + Int(before.hint is none and @hint is not none)
+    and @moves_made == before.moves_made
 }
 
 pub spec fn Game.has_followed(self, before: Game) -> Bool {

@@ -72,8 +72,17 @@ fn reported_elopements(screen: Str) -> List<Text> {
   reported
 }
 
+// The longest heading, with a seed of 20 characters, has room for only two digits of moves.
+fn fits_the_screen(line: Str) -> Bool {
+  if line.cut_text("== moves ").1 is some(score) {
+    return line.size - max(score.cut(',').0.size - 2, 0) <= 80
+  }
+
+  line.size <= 80
+}
+
 fn judge(screen: Str) {
-  expect screen.lines().all(line => line.size <= 80)
+  expect screen.lines().all(fits_the_screen)
   if not screen.starts_with("== Level") { return }
   lids = section(screen, "LIDS").map(read_row)
   containers = section(screen, "CONTAINERS").map(read_row)
@@ -127,6 +136,11 @@ data Record {
   past: List<Set<Couple>> = [],
   advice: List<Couple>? = none,  // what a hint has said since the last move
   hints: Int = 0,
+  moves: Int = 0,
+}
+
+fn Record.par(self) -> Int {
+  @opening.lines()[0].cut_last(' ').1?.to_int() else panic("the heading has no par")
 }
 
 fn Record.container_of(self, lid: Str) -> Text? {
@@ -173,7 +187,7 @@ fn Record.outcome(self, move: Move) -> Set<Couple>? {
 fn fixed_words(screen: Str) -> List<Text> {
   rows = section(screen, "LIDS") + section(screen, "CONTAINERS")
   var words = section(screen, "THE COOK").map(demand => "{demand[4..]}")
-  words.push(screen.lines()[0])
+  words.push(screen.cut_text(" moves ").0)
   for word in rows.join(" ").words() { words.push(word.trim_chars(ascii_set("[]"))) }
   words
 }
@@ -185,7 +199,15 @@ fn Record.compare(self, screen: Str) {
     .map(read_row)
     .filter_map(lid => Couple { lid: lid.name, container: try lid.partner })
   expect Set.of(shown) == @couples
+  expect screen.lines()[0].ends_with(") == moves {@moves}, par {@par()}")
   if screen.contains("YOU WIN") {
+    expect screen.contains("\nThat took {@moves} {if @moves == 1 { "move" } else { "moves" }}: ")
+    expect screen.contains(match (@moves - @par()).sign() {
+      0 => ": par.\n"
+      1 => ": {@moves - @par()} over par.\n"
+      else => ": {@par() - @moves} under par.\n"
+    })
+
     expect screen.contains(match @hints {
       0 => "with no hints!"
       1 => "with 1 hint!"
@@ -206,6 +228,7 @@ fn Record.play(edit self, edit session: Session, move: Move) {
 
   if next != @couples {
     if move is :undo { _ = @past.pop() } else { @past.push(@couples) }
+    if move is not :undo { @moves += 1 }
     @couples = next
     @advice = none
   }

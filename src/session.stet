@@ -112,7 +112,8 @@ fn Session.next_level(self) -> Level? { Level.numbered(@level.number() + 1) }
 fn Session.deal(edit self, level: Level) { self = Session(level, @seed +% 1) }
 
 fn Session.screen(self) -> Text {
-  screen = "== Level {@level.number()}: {@level.title} (seed {@seed}) ==\n{view.board(@game)}"
+  heading = "== Level {@level.number()}: {@level.title} (seed {@seed}) =="
+  screen = "{heading} moves {@game.moves_made}, par {@game.puzzle.par}\n{view.board(@game)}"
   if not @game.is_won() { return screen }
   if @next_level() is some(next) { return "{screen}\nType \"next\" for {next.title}." }
   "{screen}\nThat was the last level. Type \"new\" for another cupboard, or \"quit\"."

@@ -15,7 +15,7 @@ test "there's a cupboard after the largest seed" {
 test "level 1, seed 1 is the game in README.md" {
   var session = Session(:student, 1)
   expect session.answer("b r, e s, i l") == """
-    == Level 1: The Student Shelf (seed 1) ==
+    == Level 1: The Student Shelf (seed 1) == moves 1, par 2
     LIDS, and the containers that they fit, favorite first
       bamboo   airtight              soup lunch [rice]
       elastic  airtight, clear       rice [soup] lunch

@@ -92,7 +92,7 @@ fn verdict(game: Game) -> Text {
       game.hints_taken.with_noun("hint", "hints")
     }
 
-    return "YOU WIN, with {help}! Nobody wants a divorce, and dinner is served."
+    return "YOU WIN, with {help}! Nobody wants a divorce, and dinner is served.\n{score(game)}"
   }
 
   elopements = game.puzzle.cupboard.elopements(game.present)
@@ -105,6 +105,13 @@ fn verdict(game: Game) -> Text {
   }
 
   "ELOPING, since both would be happier\n{scandals(elopements)}"
+}
+
+fn score(game: Game) -> Text {
+  moves = game.moves_made.with_noun("move", "moves")
+  over = game.moves_made - game.puzzle.par
+  if over == 0 { return "That took {moves}: par." }
+  "That took {moves}: {over.abs()} {if over > 0 { "over" } else { "under" }} par."
 }
 
 fn scandals(elopements: [Pair]) -> Text {

@@ -33,6 +33,18 @@ test "the verdict tells an empty cupboard, a peace and a win apart" {
   expect verdict(game_at(compromise())).starts_with("YOU WIN, with no hints!")
 }
 
+test "a win compares the moves with par, and they go on counting" {
+  var game = game_at(compromise())
+  expect score(game) == "That took 1 move: 1 under par."
+  game.clear()
+  game.clear()
+  game.undo()
+  expect score(game) == "That took 2 moves: par."
+  game.propose(:lids)
+  game.take_circle(1)
+  expect verdict(game).ends_with("served.\nThat took 4 moves: 2 over par.")
+}
+
 test "a circle says who takes what from whom, and which side gains" {
   var game = game_at(best_for_containers())
   game.ask_for_hint()
