@@ -1,0 +1,365 @@
+// Whole sittings, in the owner's words. A line that starts with ">" is typed. A screen's two tables
+// are cut down to the lids' partners, from the top.
+import ./commands
+import ./levels { Level }
+import ./session { Session }
+
+fn shortened(answer: Str) -> Text {
+  (top, some(bottom)) = answer.cut_text("THE COOK DEMANDS\n") else return answer
+  partners = top.cut_text("CONTAINERS").0.words().filter(word => word.starts_with("["))
+  "{top.lines()[0]}\nLIDS{partners.map(partner => " {partner}").join("")}\n{bottom}"
+}
+
+fn expect_transcript(level: Level, transcript: Str) {
+  var session = Session(level, 1)
+  typed = transcript.lines().filter_map(line => line.strip_prefix("> "))
+  expect typed.map(line => "> {line}\n{shortened(session.answer(line))}").join("\n") == transcript
+}
+
+test "the help explains par and each command" {
+  expect commands.help == """
+    Pair the lids with containers so that nobody elopes and the cook is satisfied.
+    A lid and a container elope if each ranks the other ahead of its [partner].
+    Anything that's single will take whatever fits. Something may be left over.
+    Par is the fewest moves that win by "propose" and "circle" alone.
+
+      amber soup     put a lid on a container, leaving their old partners single
+      a s, c j       the same, by first letters, and several at once
+      swap a c f     each lid takes the next one's container, in a circle
+      lift amber     take a lid off
+      clear          take all the lids off
+      propose lids   make the peace that's best for the lids, or for the containers
+      circles        list the circles of exchanges that keep the peace
+      circle 2       take one of them
+      undo           take back a move
+      hint           show a step toward peace, or from there, a circle of exchanges
+      follow         do what the hint said
+      look           show the cupboard again
+      next           go on to the next level
+      new, new 3     open another cupboard, at this level or any from 1 to 6
+      help, quit
+    """
+}
+
+test "circles go on after a win, and undo gives no move back" {
+  expect_transcript(:student, """
+    > look
+    == Level 1: The Student Shelf (seed 1) == moves 0, par 2
+    LIDS
+      [ ] Keep the rice pan covered by something heatproof.
+    ELOPING: everyone is single, so any two that fit would run off together.
+    > propose lids
+    == Level 1: The Student Shelf (seed 1) == moves 1, par 2
+    LIDS [soup] [rice] [lunch]
+      [ ] Keep the rice pan covered by something heatproof.
+    PEACE: nobody would elope. But the cook is still tapping a spoon.
+    > circles
+    CIRCLES that keep the peace
+      1. The containers move up:
+         bamboo to lunch, iron to rice, elastic to soup
+         meets: Keep the rice pan covered by something heatproof.
+    Take one by its number, as in "circle 1".
+    > circle 1
+    == Level 1: The Student Shelf (seed 1) == moves 2, par 2
+    LIDS [lunch] [soup] [rice]
+      [x] Keep the rice pan covered by something heatproof.
+    YOU WIN, with no hints! Nobody wants a divorce, and dinner is served.
+    That took 2 moves: par.
+    Type "next" for The Newlyweds' Drawer.
+    > circles
+    CIRCLES that keep the peace
+      1. The lids move up:
+         bamboo to soup, elastic to rice, iron to lunch
+         breaks: Keep the rice pan covered by something heatproof.
+      2. The containers move up:
+         bamboo to rice, iron to soup, elastic to lunch
+         breaks: Keep the rice pan covered by something heatproof.
+    Take one by its number, as in "circle 1".
+    > circle 2
+    == Level 1: The Student Shelf (seed 1) == moves 3, par 2
+    LIDS [rice] [lunch] [soup]
+      [ ] Keep the rice pan covered by something heatproof.
+    PEACE: nobody would elope. But the cook is still tapping a spoon.
+    > undo
+    == Level 1: The Student Shelf (seed 1) == moves 3, par 2
+    LIDS [lunch] [soup] [rice]
+      [x] Keep the rice pan covered by something heatproof.
+    YOU WIN, with no hints! Nobody wants a divorce, and dinner is served.
+    That took 3 moves: 1 over par.
+    Type "next" for The Newlyweds' Drawer.
+    """)
+}
+
+test "wrong lines are refused, and a proposal that changes nothing is free" {
+  expect_transcript(:newlyweds, """
+    > look
+    == Level 2: The Newlyweds' Drawer (seed 1) == moves 0, par 2
+    LIDS
+      [ ] Keep the jam jar covered by something clear.
+      [ ] Give the iron lid one of its top 3. It holds a heavy grudge.
+    ELOPING: everyone is single, so any two that fit would run off together.
+    > circles
+    Make peace first, by hand or by "propose lids".
+    > circle 1
+    Make peace first, by hand or by "propose lids".
+    > circle one
+    Name a circle by its number. Type "circles" to list them.
+    > propose
+    Type "propose lids" or "propose containers".
+    > propose soup
+    Type "propose lids" or "propose containers".
+    > PROPOSE C
+    == Level 2: The Newlyweds' Drawer (seed 1) == moves 1, par 2
+    LIDS [pie] [jam] [soup] [noodle]
+      [x] Keep the jam jar covered by something clear.
+      [ ] Give the iron lid one of its top 3. It holds a heavy grudge.
+    PEACE: nobody would elope. But the cook is still tapping a spoon.
+    > circle 0
+    Name a circle by its number. Type "circles" to list them.
+    > circle 2
+    Name a circle by its number. Type "circles" to list them.
+    > circle 1 1
+    Name a circle by its number. Type "circles" to list them.
+    > propose containers
+    == Level 2: The Newlyweds' Drawer (seed 1) == moves 1, par 2
+    LIDS [pie] [jam] [soup] [noodle]
+      [x] Keep the jam jar covered by something clear.
+      [ ] Give the iron lid one of its top 3. It holds a heavy grudge.
+    PEACE: nobody would elope. But the cook is still tapping a spoon.
+    > undo
+    == Level 2: The Newlyweds' Drawer (seed 1) == moves 1, par 2
+    LIDS
+      [ ] Keep the jam jar covered by something clear.
+      [ ] Give the iron lid one of its top 3. It holds a heavy grudge.
+    ELOPING: everyone is single, so any two that fit would run off together.
+    > undo
+    There's nothing to undo.
+    """)
+}
+
+test "level 6 is won at par" {
+  expect_transcript(:grandmother, """
+    > look
+    == Level 6: Grandmother's Pantry (seed 1) == moves 0, par 4
+    LIDS
+      [ ] Keep the noodle bowl covered by something heatproof.
+      [ ] Give the dented lid its first choice. It took a fall for us.
+      [x] Keep the amber lid off the tea tin. It used to be colorless.
+      [x] Keep the foil lid off the kimchi crock. Sparks flew, in the microwave.
+    ELOPING: everyone is single, so any two that fit would run off together.
+    > propose lids
+    == Level 6: Grandmother's Pantry (seed 1) == moves 1, par 4
+    LIDS [tea] [rice] [kimchi] [soup] [jam] [pie] [noodle] [lunch] [mystery]
+      [x] Keep the noodle bowl covered by something heatproof.
+      [x] Give the dented lid its first choice. It took a fall for us.
+      [ ] Keep the amber lid off the tea tin. It used to be colorless.
+      [x] Keep the foil lid off the kimchi crock. Sparks flew, in the microwave.
+    PEACE: nobody would elope. But the cook is still tapping a spoon.
+    > circle 1
+    == Level 6: Grandmother's Pantry (seed 1) == moves 2, par 4
+    LIDS [tea] [rice] [kimchi] [soup] [jam] [noodle] [mystery] [lunch] [pie]
+      [x] Keep the noodle bowl covered by something heatproof.
+      [x] Give the dented lid its first choice. It took a fall for us.
+      [ ] Keep the amber lid off the tea tin. It used to be colorless.
+      [x] Keep the foil lid off the kimchi crock. Sparks flew, in the microwave.
+    PEACE: nobody would elope. But the cook is still tapping a spoon.
+    > circle 2
+    == Level 6: Grandmother's Pantry (seed 1) == moves 3, par 4
+    LIDS [rice] [kimchi] [noodle] [soup] [jam] [tea] [mystery] [lunch] [pie]
+      [ ] Keep the noodle bowl covered by something heatproof.
+      [x] Give the dented lid its first choice. It took a fall for us.
+      [x] Keep the amber lid off the tea tin. It used to be colorless.
+      [x] Keep the foil lid off the kimchi crock. Sparks flew, in the microwave.
+    PEACE: nobody would elope. But the cook is still tapping a spoon.
+    > circles
+    CIRCLES that keep the peace
+      1. The lids move up:
+         amber to tea, foil to noodle, cork to kimchi, bamboo to rice
+         meets: Keep the noodle bowl covered by something heatproof.
+         breaks: Keep the amber lid off the tea tin.
+      2. The containers move up:
+         bamboo to mystery, glass to tea, foil to kimchi
+         breaks: Keep the foil lid off the kimchi crock.
+      3. The containers move up:
+         cork to pie, iron to noodle
+         meets: Keep the noodle bowl covered by something heatproof.
+    Take one by its number, as in "circle 1".
+    > circle 3
+    == Level 6: Grandmother's Pantry (seed 1) == moves 4, par 4
+    LIDS [rice] [kimchi] [pie] [soup] [jam] [tea] [mystery] [lunch] [noodle]
+      [x] Keep the noodle bowl covered by something heatproof.
+      [x] Give the dented lid its first choice. It took a fall for us.
+      [x] Keep the amber lid off the tea tin. It used to be colorless.
+      [x] Keep the foil lid off the kimchi crock. Sparks flew, in the microwave.
+    YOU WIN, with no hints! Nobody wants a divorce, and dinner is served.
+    That took 4 moves: par.
+    That was the last level. Type "new" for another cupboard, or "quit".
+    """)
+}
+
+test "a hint has its number, and outlasts what moves nothing" {
+  expect_transcript(:office, """
+    > look
+    == Level 3: The Office Kitchen (seed 1) == moves 0, par 3
+    LIDS
+      [ ] Keep the soup tub covered by something leakproof.
+      [ ] Give the rice pan one of its top 2. It's been burned before.
+    ELOPING: everyone is single, so any two that fit would run off together.
+    > propose c
+    == Level 3: The Office Kitchen (seed 1) == moves 1, par 3
+    LIDS [pie] [soup] [tea] [mystery] [rice]
+      [ ] Keep the soup tub covered by something leakproof.
+      [x] Give the rice pan one of its top 2. It's been burned before.
+    PEACE: nobody would elope. But the cook is still tapping a spoon.
+    > hint
+    HINT: a circle of exchanges (circle 1)
+      amber   takes the mystery pot  from hinged
+      hinged  takes the pie dish     from amber
+    The lids move up, the containers make do, and still nobody elopes.
+    Type "follow", or "swap amber hinged".
+    > circles
+    CIRCLES that keep the peace
+      1. The lids move up:
+         amber to mystery, hinged to pie
+    Take one by its number, as in "circle 1".
+    > propose c
+    == Level 3: The Office Kitchen (seed 1) == moves 1, par 3
+    LIDS [pie] [soup] [tea] [mystery] [rice]
+      [ ] Keep the soup tub covered by something leakproof.
+      [x] Give the rice pan one of its top 2. It's been burned before.
+    PEACE: nobody would elope. But the cook is still tapping a spoon.
+    > follow
+    == Level 3: The Office Kitchen (seed 1) == moves 2, par 3
+    LIDS [mystery] [soup] [tea] [pie] [rice]
+      [ ] Keep the soup tub covered by something leakproof.
+      [x] Give the rice pan one of its top 2. It's been burned before.
+    PEACE: nobody would elope. But the cook is still tapping a spoon.
+    > circle 2
+    == Level 3: The Office Kitchen (seed 1) == moves 3, par 3
+    LIDS [pie] [soup] [tea] [mystery] [rice]
+      [ ] Keep the soup tub covered by something leakproof.
+      [x] Give the rice pan one of its top 2. It's been burned before.
+    PEACE: nobody would elope. But the cook is still tapping a spoon.
+    > undo
+    == Level 3: The Office Kitchen (seed 1) == moves 3, par 3
+    LIDS [mystery] [soup] [tea] [pie] [rice]
+      [ ] Keep the soup tub covered by something leakproof.
+      [x] Give the rice pan one of its top 2. It's been burned before.
+    PEACE: nobody would elope. But the cook is still tapping a spoon.
+    > hint
+    HINT: a circle of exchanges (circle 1)
+      foil    takes the rice pan  from iron
+      iron    takes the pie dish  from hinged
+      hinged  takes the soup tub  from foil
+      meets: Keep the soup tub covered by something leakproof.
+    The lids move up, the containers make do, and still nobody elopes.
+    Type "follow", or "swap foil iron hinged".
+    > circle 1
+    == Level 3: The Office Kitchen (seed 1) == moves 4, par 3
+    LIDS [mystery] [rice] [tea] [soup] [pie]
+      [x] Keep the soup tub covered by something leakproof.
+      [x] Give the rice pan one of its top 2. It's been burned before.
+    YOU WIN, with 2 hints! Nobody wants a divorce, and dinner is served.
+    That took 4 moves: 1 over par.
+    Type "next" for The Family Cupboard.
+    > follow
+    Ask for a "hint" first.
+    """)
+}
+
+test "working it out by hand beats par, and the next deal starts at 0" {
+  expect_transcript(:newlyweds, """
+    > look
+    == Level 2: The Newlyweds' Drawer (seed 1) == moves 0, par 2
+    LIDS
+      [ ] Keep the jam jar covered by something clear.
+      [ ] Give the iron lid one of its top 3. It holds a heavy grudge.
+    ELOPING: everyone is single, so any two that fit would run off together.
+    > d n, e j, h s, i p
+    == Level 2: The Newlyweds' Drawer (seed 1) == moves 1, par 2
+    LIDS [noodle] [jam] [soup] [pie]
+      [x] Keep the jam jar covered by something clear.
+      [x] Give the iron lid one of its top 3. It holds a heavy grudge.
+    YOU WIN, with no hints! Nobody wants a divorce, and dinner is served.
+    That took 1 move: 1 under par.
+    Type "next" for The Office Kitchen.
+    > next
+    == Level 3: The Office Kitchen (seed 2) == moves 0, par 4
+    LIDS
+      [ ] Keep the rice pan covered by something heatproof.
+      [ ] Give the amber lid one of its top 3. It has served since 1974.
+    ELOPING: everyone is single, so any two that fit would run off together.
+    """)
+}
+
+test "a single container takes no part in a circle" {
+  expect_transcript(:family, """
+    > look
+    == Level 4: The Family Cupboard (seed 1) == moves 0, par 2
+    LIDS
+      [ ] Keep the mystery pot covered by something airtight.
+      [x] Keep the elastic lid off the mystery pot. It gets clingy.
+      [ ] Keep the jam jar covered by something clear.
+    ELOPING: everyone is single, so any two that fit would run off together.
+    > propose containers
+    == Level 4: The Family Cupboard (seed 1) == moves 1, par 2
+    LIDS [mystery] [rice] [soup] [jam] [noodle] [tea]
+      [ ] Keep the mystery pot covered by something airtight.
+      [x] Keep the elastic lid off the mystery pot. It gets clingy.
+      [x] Keep the jam jar covered by something clear.
+    PEACE: nobody would elope. But the cook is still tapping a spoon.
+    > circles
+    CIRCLES that keep the peace
+      1. The lids move up:
+         amber to noodle, glass to rice, cork to mystery
+         meets: Keep the mystery pot covered by something airtight.
+    Take one by its number, as in "circle 1".
+    > circle 1
+    == Level 4: The Family Cupboard (seed 1) == moves 2, par 2
+    LIDS [noodle] [mystery] [soup] [jam] [rice] [tea]
+      [x] Keep the mystery pot covered by something airtight.
+      [x] Keep the elastic lid off the mystery pot. It gets clingy.
+      [x] Keep the jam jar covered by something clear.
+    YOU WIN, with no hints! Nobody wants a divorce, and dinner is served.
+    That took 2 moves: par.
+    Type "next" for The Potluck Aftermath.
+    """)
+}
+
+test "a proposal ends a hint, and can be undone" {
+  expect_transcript(:student, """
+    > look
+    == Level 1: The Student Shelf (seed 1) == moves 0, par 2
+    LIDS
+      [ ] Keep the rice pan covered by something heatproof.
+    ELOPING: everyone is single, so any two that fit would run off together.
+    > b r
+    == Level 1: The Student Shelf (seed 1) == moves 1, par 2
+    LIDS [rice]
+      [ ] Keep the rice pan covered by something heatproof.
+    ELOPING, since both would be happier
+      bamboo would steam off with lunch or soup.
+      elastic would twang away with lunch or soup.
+      iron would clank off with lunch or soup.
+    > hint
+    HINT: make peace first. Try the elastic lid on the lunch box.
+    Type "follow", or "elastic lunch".
+    > propose l
+    == Level 1: The Student Shelf (seed 1) == moves 2, par 2
+    LIDS [soup] [rice] [lunch]
+      [ ] Keep the rice pan covered by something heatproof.
+    PEACE: nobody would elope. But the cook is still tapping a spoon.
+    > follow
+    Ask for a "hint" first.
+    > undo
+    == Level 1: The Student Shelf (seed 1) == moves 2, par 2
+    LIDS [rice]
+      [ ] Keep the rice pan covered by something heatproof.
+    ELOPING, since both would be happier
+      bamboo would steam off with lunch or soup.
+      elastic would twang away with lunch or soup.
+      iron would clank off with lunch or soup.
+    > circles
+    Make peace first, by hand or by "propose lids".
+    """)
+}
