@@ -72,8 +72,13 @@ fn reported_elopements(screen: Str) -> List<Text> {
   reported
 }
 
-// The longest heading, with a seed of 20 characters, has room for only two digits of moves.
+// The longest heading, with a seed of 20 characters, has room for only two digits of moves. A
+// circle is on one line, which has room for only four lids.
 fn fits_the_screen(line: Str) -> Bool {
+  if line.starts_with("     ") {
+    return line.split(',').list().first_items(4).join(",").size <= 80
+  }
+
   if line.cut_text("== moves ").1 is some(score) {
     return line.size - max(score.cut(',').0.size - 2, 0) <= 80
   }
@@ -192,13 +197,15 @@ fn fixed_words(screen: Str) -> List<Text> {
   words
 }
 
+fn shown_couples(screen: Str) -> Set<Couple> {
+  lids = section(screen, "LIDS").map(read_row)
+  Set.of(lids.filter_map(lid => Couple { lid: lid.name, container: try lid.partner }))
+}
+
 fn Record.compare(self, screen: Str) {
   judge(screen)
   expect fixed_words(screen) == fixed_words(@opening)
-  shown = section(screen, "LIDS")
-    .map(read_row)
-    .filter_map(lid => Couple { lid: lid.name, container: try lid.partner })
-  expect Set.of(shown) == @couples
+  expect shown_couples(screen) == @couples
   expect screen.lines()[0].ends_with(") == moves {@moves}, par {@par()}")
   if screen.contains("YOU WIN") {
     expect screen.contains("\nThat took {@moves} {if @moves == 1 { "move" } else { "moves" }}: ")
@@ -226,14 +233,23 @@ fn Record.play(edit self, edit session: Session, move: Move) {
     return
   }
 
-  if next != @couples {
-    if move is :undo { _ = @past.pop() } else { @past.push(@couples) }
-    if move is not :undo { @moves += 1 }
+  if move is :undo {
+    _ = @past.pop()
     @couples = next
     @advice = none
+  } else {
+    @move_to(next)
   }
 
   @compare(answer)
+}
+
+fn Record.move_to(edit self, next: Set<Couple>) {
+  if next == @couples { return }
+  @past.push(@couples)
+  @couples = next
+  @advice = none
+  @moves += 1
 }
 
 fn is_effect(line: Str) -> Bool { line.starts_with("meets: ") or line.starts_with("breaks: ") }
@@ -281,6 +297,47 @@ fn read_circle(hint: Str, screen: Str) -> List<Couple> {
   })
 }
 
+// Judges the words of a list of circles, and returns the couples that each would make.
+fn Record.read_list(self, list: Str) -> List<List<Couple>> {
+  judge(list)
+  rows = @rows_with(@couples)
+  lines = section(list, "CIRCLES")
+  var circles = List<List<Couple>>(), at = 0
+  while at < lines.size {
+    circle = lines[at + 1].split(',').map(exchange => {
+      [lid, "to", container] = exchange.words().list() else panic("unknown exchange: {exchange}")
+      side = if named(rows, lid).wants(named(rows, container)) { "lids" } else { "containers" }
+      expect lines[at] == "{circles.size + 1}. The {side} move up:"
+      Couple { lid, container }
+    })
+
+    effects = @effects(circle)
+    expect lines[at + 2..].first_items(effects.size) == effects
+    circles.push(circle)
+    at += 2 + effects.size
+  }
+
+  circles
+}
+
+// Takes one of the listed circles, or proposes.
+fn Record.steer(edit self, edit session: Session, edit rng: Rng) {
+  circles = @read_list(session.answer("circles"))
+  expect circles.is_empty() == session.answer("look").contains("ELOPING")
+  at = rng.between(0, circles.size)
+  var answer = session.answer("circle {at + 1}")
+  if circles.get(at) is some(circle) {
+    @move_to(@outcome(:put(circle)) else panic("the circle doesn't fit"))
+  } else {
+    expect answer.starts_with(if circles.is_empty() { "Make peace" } else { "Name a circle" })
+    answer = session.answer(if rng.chance(0.5) { "propose lids" } else { "propose containers" })
+    @move_to(shown_couples(answer))
+  }
+
+  @compare(answer)
+  expect not answer.contains("ELOPING")
+}
+
 // Asks for a hint and judges it. Returns the move that it spells out, or none after a win.
 fn Record.ask(edit self, edit session: Session) -> Move? {
   screen = session.answer("look")
@@ -295,6 +352,9 @@ fn Record.ask(edit self, edit session: Session) -> Move? {
     advice = read_circle(hint, screen)
     expect advice.size >= 2
     expect section(hint, "HINT")[advice.size..] == @effects(advice)
+    listed = @read_list(session.answer("circles"))
+    expect listed.find_where(circle => circle == advice) is some(at)
+      and hint.lines()[0].ends_with("(circle {at + 1})")
     move = :exchange(advice.map(couple => couple.lid))
   } else {
     [_, "make", "peace", "first.", "Try", "the", lid, "lid", "on", "the", container, ..] =
@@ -357,6 +417,7 @@ fn play_at_random(level: Level, seed: Int) {
         judge(session.answer(if rng.chance(0.5) { "help" } else { "lift" }))
       }
 
+      while rng.chance(0.25) { record.steer(edit session, edit rng) }
       record.play(edit session, random_move(lids, edit rng))
     }
 

@@ -10,6 +10,11 @@ for level in 1 2 3 4 5 6; do
   grep -qF 'YOU WIN' out || { echo "level $level wasn't won"; exit 1; }
 done
 
+# In a cupboard with 75 peaces, 2,000 circles are each one move, and each keeps the peace.
+{ echo 'propose lids'; yes 'circle 1' | head -n 2000; } | "$PROGRAM" --level 6 --seed 1912 > out
+grep -qF 'moves 2001, par 4' out
+[ "$(grep -c ELOPING out)" = 1 ] || { echo "a circle broke the peace"; exit 1; }
+
 # Bytes that aren't text are only a mistake, and a huge line is only a move.
 { printf '\377\376\n'; yes 'b s' | head -n 200000 | tr '\n' ','; echo; } | "$PROGRAM" --seed 1 > out
 grep -qF 'Name a lid and a container' out
