@@ -116,7 +116,9 @@ pub fn Game.clear(edit self) {
 pub fn Game.propose(edit self, side: Side) {
   claim @has_proposed(old self, side)
 
-  @move_to(side.best_peace(@puzzle.cupboard, @puzzle.peaces))
+  best = side.best_peace(@puzzle.cupboard, @puzzle.peaces)
+  proof sides.equals_are_liked_alike(side, @puzzle.cupboard, best, @present)
+  @move_to(best)
 }
 
 pub fn Game.circles(self) -> List<List<Pair>> {

@@ -1,7 +1,7 @@
 // The next step from any arrangement toward a win.
 part good_hints, proofs/hints, proofs/rotations
 
-import ./arrangement { Arrangement, following, has_no_rival, only_the_circle_moves }
+import ./arrangement { Arrangement, following, only_the_circle_moves }
 import ./circles { first_circle, is_circle }
 import ./cupboard { Cupboard, elopes_by_gain, elopes_by_regret, equals_stand_alike, has_no_ties }
 import ./demands { is_solution }
@@ -10,7 +10,7 @@ import ./puzzle { Puzzle }
 import ./search { lists_every_peace }
 import ./sides {
   Side, counts_members, elopes_by_wants, keeps_partnered, losers_pair_with_winners,
-  same_things_are_single,
+  regrouping_leaves_nobody_out, same_things_are_single,
 }
 
 pub type Hint =

@@ -61,6 +61,36 @@ pub proof fn loss_is_a_gain(cupboard: Cupboard, from: Arrangement, to: Arrangeme
   }
 }
 
+// And a container's gain is its new lid's loss.
+pub proof fn gain_is_a_loss(
+  cupboard: Cupboard,
+  from: Arrangement,
+  to: Arrangement,
+  container: Container,
+) {
+  require cupboard.is_stable(from), cupboard.is_stable(to)
+
+  claim if cupboard.container_gain(container, from, to) > 0 {
+    to.lid_of(container) is some(lid) and cupboard.lid_gain(lid, from, to) < 0
+  }
+
+  if to.lid_of(container) is some(lid) and not from.pairs.has(Pair { lid, container }) {
+    elopes_by_gain(cupboard, from, to, Pair { lid, container })
+  }
+}
+
+pub spec fn Cupboard.total_regret(self, arrangement: Arrangement) -> Int {
+  @lids.entry_list().sum(entry => @lid_regret(entry.key, arrangement.container_of(entry.key)))
+}
+
+pub proof fn gains_lower_the_total(cupboard: Cupboard, from: Arrangement, to: Arrangement) {
+  require every lid: Lid { cupboard.lid_gain(lid, from, to) >= 0 }
+
+  claim every lid: Lid {
+    cupboard.lid_gain(lid, from, to) == 0 or cupboard.total_regret(to) < cupboard.total_regret(from)
+  }
+}
+
 pub proof fn totals_show_who_gains(cupboard: Cupboard, from: Arrangement, to: Arrangement) {
   require cupboard.is_stable(from), cupboard.is_stable(to)
 
@@ -88,6 +118,7 @@ pub proof fn equals_stand_alike(
   require every pair: Pair { a.pairs.has(pair) == b.pairs.has(pair) }
 
   claim every lid: Lid { a.container_of(lid) == b.container_of(lid) }
+  claim every container: Container { a.lid_of(container) == b.lid_of(container) }
   claim cupboard.gap(a, other) == cupboard.gap(b, other)
   claim if cupboard.is_stable(a) { cupboard.is_stable(b) }
 }

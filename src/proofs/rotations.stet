@@ -187,33 +187,6 @@ proof fn core_takes_a_step(trip: Trip, core: [Pair], next: Arrangement) {
   prove next.pairs.has(joined[0]) and not trip.from.pairs.has(joined[0])
 }
 
-proof fn regrouping_leaves_nobody_out(
-  side: Side,
-  from: Arrangement,
-  next: Arrangement,
-  parted: [Pair],
-  joined: [Pair],
-) {
-  require from.becomes(joined, next), every held in parted { from.pairs.has(held) }
-  require every held in parted {
-    side.is_among(joined, held) and side.other().is_among(joined, held)
-  }
-
-  require every pair in joined {
-    side.is_among(parted, pair) and side.other().is_among(parted, pair)
-  }
-
-  require joined.all_distinct(pair => side.member(pair)),
-    joined.all_distinct(pair => side.other().member(pair))
-
-  claim keeps_partnered(from, next) and every pair in joined { next.pairs.has(pair) }
-
-  prove every pair in joined { has_no_rival(pair, joined) }
-  prove every pair in joined { next.pairs.has(pair) }
-  prove every held in from.pairs { parted.has(held) or has_no_rival(held, joined) }
-  prove every held in from.pairs { parted.has(held) or next.pairs.has(held) }
-}
-
 // The other side has only gained, so any offer now was an offer before. A fallback is the best one.
 proof fn step_is_peaceful(trip: Trip, next: Arrangement) {
   require trip.is_peaceful(), trip.can_step_to(next)

@@ -150,3 +150,202 @@ pub proof fn same_things_are_single(cupboard: Cupboard, from: Arrangement, to: A
     cases Side.containers.losses(cupboard, from, to).has(held)
   }
 }
+
+pub proof fn regrouping_leaves_nobody_out(
+  side: Side,
+  from: Arrangement,
+  next: Arrangement,
+  parted: [Pair],
+  joined: [Pair],
+) {
+  require from.becomes(joined, next), every held in parted { from.pairs.has(held) }
+  require every held in parted {
+    side.is_among(joined, held) and side.other().is_among(joined, held)
+  }
+
+  require every pair in joined {
+    side.is_among(parted, pair) and side.other().is_among(parted, pair)
+  }
+
+  require joined.all_distinct(pair => side.member(pair)),
+    joined.all_distinct(pair => side.other().member(pair))
+
+  claim keeps_partnered(from, next) and every pair in joined { next.pairs.has(pair) }
+
+  prove every pair in joined { has_no_rival(pair, joined) }
+  prove every pair in joined { next.pairs.has(pair) }
+  prove every held in from.pairs { parted.has(held) or has_no_rival(held, joined) }
+  prove every held in from.pairs { parted.has(held) or next.pairs.has(held) }
+}
+
+// Each member of this side gets the better of its two partners.
+pub spec fn Side.pick(self, cupboard: Cupboard, from: Arrangement, to: Arrangement) -> Arrangement {
+  opaque
+
+  claim from.becomes(@losses(cupboard, to, from), result)
+
+  from.imagined_after(@losses(cupboard, to, from))
+}
+
+proof fn picks_never_clash(side: Side, cupboard: Cupboard, from: Arrangement, to: Arrangement) {
+  require cupboard.is_stable(from), cupboard.is_stable(to)
+
+  claim keeps_partnered(from, side.pick(cupboard, from, to))
+  claim every pair in side.losses(cupboard, to, from) {
+    side.pick(cupboard, from, to).pairs.has(pair)
+  }
+
+  joined = side.losses(cupboard, to, from)
+  parted = side.other().losses(cupboard, from, to)
+  losers_pair_with_winners(side, cupboard, to, from)
+  losers_pair_with_winners(side.other(), cupboard, from, to)
+  prove every pair in joined { side.other().is_among(parted, pair) } by {
+    partner_gains(side, cupboard, to, from, pair)
+  }
+
+  prove every pair in parted { side.is_among(joined, pair) } by {
+    partner_gains(side.other(), cupboard, from, to, pair)
+  }
+
+  regrouping_leaves_nobody_out(side, from, side.pick(cupboard, from, to), parted, joined)
+}
+
+// This is Conway's lattice theorem. Any two who would elope now would have in one of the peaces.
+pub proof fn pick_is_peaceful(side: Side, cupboard: Cupboard, from: Arrangement, to: Arrangement) {
+  require cupboard.is_stable(from), cupboard.is_stable(to)
+
+  claim cupboard.is_stable(side.pick(cupboard, from, to))
+
+  picked = side.pick(cupboard, from, to)
+  picks_never_clash(side, cupboard, from, to)
+  prove every pair in picked.pairs {
+    from.pairs.has(pair) or (to.pairs.has(pair) and side.wants(cupboard, from, pair))
+  }
+
+  prove every pair in to.pairs {
+    picked.pairs.has(pair) or not side.wants(cupboard, from, pair)
+  }
+
+  prove every pair: Pair { not cupboard.prefer_each_other(picked, pair) } by {
+    prove if side.wants(cupboard, picked, pair) { side.wants(cupboard, from, pair) }
+    prove if side.wants(cupboard, picked, pair) { side.wants(cupboard, to, pair) }
+    prove if side.other().wants(cupboard, picked, pair) {
+      side.other().wants(cupboard, from, pair) or side.other().wants(cupboard, to, pair)
+    }
+
+    elopes_by_wants(side, cupboard, picked, pair)
+    elopes_by_wants(side, cupboard, from, pair)
+    elopes_by_wants(side, cupboard, to, pair)
+  }
+}
+
+// When the containers pick, each lid gets the worse of its two partners.
+pub proof fn pick_moves_a_lid(
+  side: Side,
+  cupboard: Cupboard,
+  from: Arrangement,
+  to: Arrangement,
+  lid: Lid,
+) {
+  require cupboard.is_stable(from), cupboard.is_stable(to)
+
+  claim cupboard.lid_gain(lid, from, side.pick(cupboard, from, to)) == match side {
+    :lids => max(cupboard.lid_gain(lid, from, to), 0)
+    :containers => min(cupboard.lid_gain(lid, from, to), 0)
+  }
+
+  picked = side.pick(cupboard, from, to)
+  joined = side.losses(cupboard, to, from)
+  picks_never_clash(side, cupboard, from, to)
+  prove every pair in picked.pairs { from.pairs.has(pair) or joined.has(pair) }
+  if to.container_of(lid) is some(container) {
+    new = Pair { lid, container }
+    interests_are_opposed(cupboard, from, to, new)
+    prove picked.container_of(lid)
+      == if joined.has(new) { to.container_of(lid) } else { from.container_of(lid) }
+  } else {
+    same_things_are_single(cupboard, from, to)
+    prove from.container_of(lid) is none and picked.container_of(lid) is none
+  }
+}
+
+proof fn interests_are_opposed(cupboard: Cupboard, from: Arrangement, to: Arrangement, new: Pair) {
+  require cupboard.is_stable(from), cupboard.is_stable(to), to.pairs.has(new)
+
+  claim Side.lids.wants(cupboard, from, new) == (cupboard.lid_gain(new.lid, from, to) > 0)
+  claim Side.containers.wants(cupboard, from, new) == (cupboard.lid_gain(new.lid, from, to) < 0)
+
+  prove from.container_of(new.lid) is not none by { same_things_are_single(cupboard, to, from) }
+
+  elopes_by_wants(:lids, cupboard, from, new)
+  if from.container_of(new.lid) is some(container) {
+    held = Pair { lid: new.lid, container }
+    has_no_ties(cupboard, held, new)
+    if cupboard.lid_gain(new.lid, from, to) < 0 {
+      prove Side.lids.losses(cupboard, from, to).has(held)
+      losers_pair_with_winners(:lids, cupboard, from, to)
+    }
+  }
+}
+
+// If a member did better in another peace, picking from the two would improve the total.
+proof fn best_in_all_is_best_for_each(
+  side: Side,
+  cupboard: Cupboard,
+  peaces: [Arrangement],
+  best: Arrangement,
+) {
+  require lists_every_peace(cupboard, peaces), cupboard.is_stable(best)
+  require every peace in peaces {
+    match side {
+      :lids => cupboard.total_regret(best) <= cupboard.total_regret(peace)
+      :containers => cupboard.total_regret(best) >= cupboard.total_regret(peace)
+    }
+  }
+
+  claim side.likes_best(cupboard, best)
+
+  prove every other: Arrangement {
+    if cupboard.is_stable(other) { side.gains_nothing(cupboard, best, other) }
+  } by {
+    picked = side.pick(cupboard, best, other)
+    pick_is_peaceful(side, cupboard, best, other)
+    prove every lid: Lid {
+      cupboard.lid_gain(lid, best, picked) == match side {
+        :lids => max(cupboard.lid_gain(lid, best, other), 0)
+        :containers => min(cupboard.lid_gain(lid, best, other), 0)
+      }
+    } by {
+      pick_moves_a_lid(side, cupboard, best, other, lid)
+    }
+
+    prove peaces.has(picked)
+    if peaces.first_where(peace => peace == picked) is some(listed) {
+      equals_stand_alike(cupboard, picked, listed, best)
+      if side is :lids {
+        gains_lower_the_total(cupboard, best, listed)
+      } else {
+        gains_lower_the_total(cupboard, listed, best)
+        prove every lid: Lid { cupboard.lid_gain(lid, best, other) >= 0 }
+        prove every container: Container {
+          cupboard.container_gain(container, best, other) <= 0
+        } by {
+          gain_is_a_loss(cupboard, best, other, container)
+        }
+      }
+    }
+  }
+}
+
+pub proof fn equals_are_liked_alike(
+  side: Side,
+  cupboard: Cupboard,
+  a: Arrangement,
+  b: Arrangement,
+) {
+  require side.likes_best(cupboard, a)
+
+  claim if a == b { side.likes_best(cupboard, b) }
+
+  if a == b { equals_stand_alike(cupboard, a, b, a) }
+}
