@@ -1,12 +1,64 @@
 // The circles of exchanges that lead from a peace to its neighbors. A circle is a list of the new
 // pairs, in which each lid has taken the next one's container.
-import ./arrangement { Arrangement }
-import ./cupboard { Cupboard }
+part proofs/circles, proofs/rotations
+
+import ./arrangement { Arrangement, following, only_the_circle_moves }
+import ./cupboard { Cupboard, elopes_by_gain, equals_stand_alike, has_no_ties }
 import ./kitchenware { Lid, Pair }
-import ./sides { keeps_partnered }
+import ./search { lists_every_peace }
+import ./sides {
+  Side, counts_members, elopes_by_wants, keeps_partnered, losers_pair_with_winners,
+  pick_is_peaceful, pick_moves_a_lid, regrouping_leaves_nobody_out, same_things_are_single,
+}
 
 pub spec fn is_circle(from: Arrangement, pairs: [Pair]) -> Bool {
   pairs.size >= 2 and from.goes_round(pairs)
+}
+
+pub spec fn begins_with_first_lid(circle: [Pair]) -> Bool {
+  every pair in circle { Int(circle[0].lid) <= Int(pair.lid) }
+}
+
+// The lid ranks its container in `middle` between its other two, ends included.
+spec fn ranks_between(
+  cupboard: Cupboard,
+  lid: Lid,
+  from: Arrangement,
+  middle: Arrangement,
+  to: Arrangement,
+) -> Bool {
+  partway = cupboard.lid_gain(lid, from, middle)
+  whole = cupboard.lid_gain(lid, from, to)
+  0 <= partway <= whole or whole <= partway <= 0
+}
+
+pub spec fn lies_between(
+  cupboard: Cupboard,
+  from: Arrangement,
+  middle: Arrangement,
+  to: Arrangement,
+) -> Bool {
+  every lid: Lid { ranks_between(cupboard, lid, from, middle, to) }
+}
+
+// It's another peace, with no third peace between the two.
+pub spec fn is_neighbor(cupboard: Cupboard, from: Arrangement, to: Arrangement) -> Bool {
+  opaque
+
+  claim if result { cupboard.is_stable(to) and from != to }
+
+  cupboard.is_stable(to) and from != to and every third: Arrangement {
+    not (cupboard.is_stable(third) and lies_between(cupboard, from, third, to))
+      or third == from
+      or third == to
+  }
+}
+
+// A circle could be written from any of its lids, and counts only as written from the first.
+pub spec fn is_open(cupboard: Cupboard, from: Arrangement, circle: [Pair]) -> Bool {
+  is_circle(from, circle)
+    and begins_with_first_lid(circle)
+    and is_neighbor(cupboard, from, from.imagined_after(circle))
 }
 
 // Those in which the lids move up come first, and each group is in the order of its first lids.
@@ -15,10 +67,18 @@ pub fn open_circles(
   peaces: [Arrangement],
   present: Arrangement,
 ) -> List<List<Pair>> {
-  peaces
-    .filter(peace => are_neighbors(cupboard, peaces, present, peace))
-    .filter_map(neighbor => first_circle(present, neighbor))
-    .sorted_by(circle => (not lids_move_up(cupboard, present, circle), Int(circle[0].lid)))
+  proved require lists_every_peace(cupboard, peaces), cupboard.is_stable(present)
+  claim every circle in result { is_open(cupboard, present, circle) }
+  claim every circle: List<Pair> {
+    if is_open(cupboard, present, circle) { result.has(circle) }
+  }
+
+  claim result.all_distinct(circle => circle)
+
+  neighbors = neighbors_of(cupboard, peaces, present)
+  found = neighbors.map(neighbor => first_circle(present, neighbor) else panic("neighbors differ"))
+  proof each_neighbor_has_one_circle(cupboard, present, neighbors, found)
+  found.sorted_by(circle => (not lids_move_up(cupboard, present, circle), Int(circle[0].lid)))
 }
 
 // In a circle that keeps the peace, the lids all move the same way.
@@ -27,12 +87,37 @@ pub fn lids_move_up(cupboard: Cupboard, present: Arrangement, circle: [Pair]) ->
   cupboard.regret_of(lid, container) < cupboard.regret_of(lid, present.container_of(lid))
 }
 
+fn neighbors_of(
+  cupboard: Cupboard,
+  peaces: [Arrangement],
+  present: Arrangement,
+) -> List<Arrangement> {
+  proved require lists_every_peace(cupboard, peaces)
+  claim lists_every_neighbor(cupboard, present, result)
+
+  prove every other: Arrangement {
+    every peace in peaces {
+      if peace == other and is_neighbor(cupboard, present, other) {
+        is_neighbor(cupboard, present, peace)
+      }
+    }
+  } by {
+    equal_neighbors(cupboard, present, other, present, peace)
+  }
+
+  peaces.filter(peace => are_neighbors(cupboard, peaces, present, peace))
+}
+
 fn are_neighbors(
   cupboard: Cupboard,
   peaces: [Arrangement],
   from: Arrangement,
   to: Arrangement,
 ) -> Bool {
+  proved require lists_every_peace(cupboard, peaces), cupboard.is_stable(to)
+  claim result == is_neighbor(cupboard, from, to)
+
+  proof only_listed_peaces_come_between(cupboard, peaces, from, to)
   from != to
     and peaces.all(
       third => not is_between(cupboard, from, third, to) or third == from or third == to
@@ -40,6 +125,8 @@ fn are_neighbors(
 }
 
 fn is_between(cupboard: Cupboard, from: Arrangement, middle: Arrangement, to: Arrangement) -> Bool {
+  claim result == lies_between(cupboard, from, middle, to)
+
   Lid.all.all(lid => {
     start = cupboard.regret_of(lid, from.container_of(lid))
     end = cupboard.regret_of(lid, to.container_of(lid))
@@ -56,11 +143,16 @@ pub fn first_circle(from: Arrangement, to: Arrangement) -> List<Pair>? {
     is_circle(from, pairs) and every new in pairs { to.pairs.has(new) }
   }
 
+  claim if result is some(pairs) { begins_with_first_lid(pairs) }
+
   var pair = try to.pairs.difference(from.pairs).keys().min_by(new => Int(new.lid))
+  spec first = pair
+  prove every new in to.pairs { from.pairs.has(new) or Int(first.lid) <= Int(new.lid) }
   var circle = List<Pair>()
   while not circle.has(pair) {
     invariant to.pairs.has(pair) and not from.pairs.has(pair)
-    invariant every new in circle { to.pairs.has(new) }
+    invariant every new in circle { to.pairs.has(new) and Int(first.lid) <= Int(new.lid) }
+    invariant first == if circle.is_empty() { pair } else { circle[0] }
     invariant circle.all_distinct(new => new.lid)
     invariant every at in 0..circle.size {
       from.lid_of(circle[at].container)

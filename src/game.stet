@@ -2,7 +2,7 @@
 part moves
 
 import ./arrangement { Arrangement, exchanged, following }
-import ./circles { open_circles }
+import ./circles { is_open, open_circle_keeps_the_peace, open_circles }
 import ./cupboard { Cupboard }
 import ./demands { is_solution }
 import ./hints { Hint, next_hint }
@@ -122,6 +122,16 @@ pub fn Game.propose(edit self, side: Side) {
 }
 
 pub fn Game.circles(self) -> List<List<Pair>> {
+  claim succeeds == @puzzle.cupboard.is_stable(@present)
+
+  // Every open circle is listed once, and nothing else.
+  claim if succeeds { result.all_distinct(circle => circle) }
+  claim if succeeds {
+    every circle: List<Pair> {
+      result.has(circle) == is_open(@puzzle.cupboard, @present, circle)
+    }
+  }
+
   if not @puzzle.cupboard.is_peaceful(@present) { fail Refusal.no_peace }
   open_circles(@puzzle.cupboard, @puzzle.peaces, @present)
 }
@@ -134,6 +144,7 @@ pub fn Game.take_circle(edit self, asked: Int?) {
   listed = @circles()
   number = asked else fail Refusal.no_such_circle
   if not 1 <= number <= listed.size { fail Refusal.no_such_circle }
+  proof open_circle_keeps_the_peace(@puzzle.cupboard, @present, listed[number - 1])
   @put(listed[number - 1])
 }
 

@@ -1,17 +1,17 @@
 // The next step from any arrangement toward a win.
-part good_hints, proofs/hints, proofs/rotations
+part good_hints, proofs/hints
 
 import ./arrangement { Arrangement, following, only_the_circle_moves }
-import ./circles { first_circle, is_circle }
-import ./cupboard { Cupboard, elopes_by_gain, elopes_by_regret, equals_stand_alike, has_no_ties }
+import ./circles {
+  between_is_nearer, first_circle, is_circle, is_neighbor, lies_between,
+  one_circle_reaches_a_neighbor, some_neighbor_is_on_the_way,
+}
+import ./cupboard { Cupboard, elopes_by_gain, equals_stand_alike }
 import ./demands { is_solution }
 import ./kitchenware { Lid, Pair }
 import ./puzzle { Puzzle }
 import ./search { lists_every_peace }
-import ./sides {
-  Side, counts_members, elopes_by_wants, keeps_partnered, losers_pair_with_winners,
-  regrouping_leaves_nobody_out, same_things_are_single,
-}
+import ./sides { keeps_partnered, same_things_are_single }
 
 pub type Hint =
   | nudge(Pair)         // a step toward peace
@@ -113,15 +113,23 @@ fn circles_toward(puzzle: Puzzle, present: Arrangement, goal: Arrangement) -> Li
   }
 
   circles = puzzle.peaces.filter_map(peace => first_circle(present, peace))
-  proof some_step_leads_to_the_win(puzzle, present, goal)
-  spec trip = trip_between(puzzle.cupboard, present, goal)
-  prove any circle in circles { trip.has_step_with(puzzle.peaces, circle) }
-  prove every circle in circles {
-    if trip.has_step_with(puzzle.peaces, circle) {
-      is_toward(puzzle.cupboard, present, circle, goal)
+  proof some_neighbor_is_nearer_the_win(puzzle, present, goal)
+  prove every peace in puzzle.peaces {
+    if is_nearer_neighbor(puzzle.cupboard, present, peace, goal) {
+      any circle in circles {
+        present.becomes(circle, peace) and is_toward(puzzle.cupboard, present, circle, goal)
+      }
     }
   } by {
-    circle_of_a_step_is_toward(trip, puzzle.peaces, circle)
+    neighbor_has_a_new_pair(puzzle.cupboard, present, peace)
+    prove any circle in circles { is_part_of(present, circle, peace) }
+    prove every circle in circles {
+      if is_part_of(present, circle, peace) {
+        present.becomes(circle, peace) and is_toward(puzzle.cupboard, present, circle, goal)
+      }
+    } by {
+      circle_of_a_neighbor_is_toward(puzzle.cupboard, present, circle, peace, goal)
+    }
   }
 
   circles.filter(circle => leads_toward(puzzle.cupboard, present, circle, goal))

@@ -72,6 +72,7 @@ pub spec fn Game.has_taken_circle(self, before: Game, asked: Int?) -> Bool {
     and asked is some(number)
     and 1 <= number <= listed.size
     and @has_put(before, listed[number - 1])
+    and @puzzle.cupboard.is_stable(@present)
 }
 
 pub spec fn Game.has_undone(self, before: Game) -> Bool {

@@ -10,7 +10,7 @@ pub spec fn lists_every_peace(cupboard: Cupboard, peaces: [Arrangement]) -> Bool
     and has_no_repeats(peaces)
 }
 
-spec fn has_no_repeats(peaces: [Arrangement]) -> Bool {
+pub spec fn has_no_repeats(peaces: [Arrangement]) -> Bool {
   every later in 0..peaces.size {
     every earlier in 0..later { peaces[earlier] != peaces[later] }
   }

@@ -172,6 +172,8 @@ pub fn hint_text(game: Game) -> Text {
 }
 
 fn circle_text(game: Game, circle: [Pair]) -> Text {
+  proved require game.puzzle.cupboard.is_stable(game.present)
+
   Game { puzzle, present, .. } = game
   at = open_circles(puzzle.cupboard, puzzle.peaces, present).find_where(listed => listed == circle)
     else panic("a hint's circle is open")

@@ -22,6 +22,71 @@ spec fn is_toward(
   }
 }
 
+spec fn is_nearer_neighbor(
+  cupboard: Cupboard,
+  from: Arrangement,
+  next: Arrangement,
+  goal: Arrangement,
+) -> Bool {
+  is_neighbor(cupboard, from, next) and cupboard.gap(next, goal) < cupboard.gap(from, goal)
+}
+
+spec fn is_part_of(from: Arrangement, circle: [Pair], to: Arrangement) -> Bool {
+  is_circle(from, circle) and every pair in circle { to.pairs.has(pair) }
+}
+
+proof fn neighbor_has_a_new_pair(cupboard: Cupboard, from: Arrangement, to: Arrangement) {
+  require cupboard.is_stable(from), is_neighbor(cupboard, from, to)
+
+  claim any new in to.pairs { not from.pairs.has(new) }
+
+  same_things_are_single(cupboard, from, to)
+}
+
+proof fn some_neighbor_is_nearer_the_win(puzzle: Puzzle, from: Arrangement, goal: Arrangement) {
+  require puzzle.cupboard.is_stable(from), not is_solution(puzzle.cupboard, puzzle.demands, from)
+  require is_solution(puzzle.cupboard, puzzle.demands, goal)
+
+  claim any peace in puzzle.peaces { is_nearer_neighbor(puzzle.cupboard, from, peace, goal) }
+
+  cupboard = puzzle.cupboard
+  prove if from == goal {
+    every demand in puzzle.demands { demand.holds(cupboard, from) }
+  }
+
+  some_neighbor_is_on_the_way(cupboard, puzzle.peaces, from, goal)
+  prove every peace in puzzle.peaces {
+    if is_neighbor(cupboard, from, peace) and lies_between(cupboard, from, peace, goal) {
+      is_nearer_neighbor(cupboard, from, peace, goal)
+    }
+  } by {
+    between_is_nearer(cupboard, from, peace, goal)
+  }
+}
+
+proof fn circle_of_a_neighbor_is_toward(
+  cupboard: Cupboard,
+  from: Arrangement,
+  circle: [Pair],
+  neighbor: Arrangement,
+  goal: Arrangement,
+) {
+  require cupboard.is_stable(from),
+    is_nearer_neighbor(cupboard, from, neighbor, goal),
+    is_part_of(from, circle, neighbor)
+
+  claim from.becomes(circle, neighbor) and is_toward(cupboard, from, circle, goal)
+
+  one_circle_reaches_a_neighbor(cupboard, from, circle, neighbor)
+  prove every next: Arrangement {
+    if from.becomes(circle, next) {
+      cupboard.is_stable(next) and cupboard.gap(next, goal) < cupboard.gap(from, goal)
+    }
+  } by {
+    equals_stand_alike(cupboard, neighbor, next, goal)
+  }
+}
+
 proof fn circle_toward_the_nearest_win_helps(
   puzzle: Puzzle,
   from: Arrangement,

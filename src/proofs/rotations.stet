@@ -1,10 +1,10 @@
-// Why some circle always leads from one peace toward another.
+// Why two neighboring peaces differ by just one circle.
 //
 // One side has members who are worse off in the goal. Each of them has a fallback: its favorite
 // among those who would take it. That takes the partner of another such member, so some of them
-// take just each other's partners. The result is peaceful, so the search has listed it. Any one of
-// its circles is peaceful too, and moves nobody past the goal.
-part of hints
+// take just each other's partners. The result is peaceful, and so is any one of its circles,
+// which moves nobody past the goal.
+part of circles
 
 // A trip between two peaceful arrangements, seen from the side that will move down.
 spec data Trip { cupboard: Cupboard, side: Side, from: Arrangement, goal: Arrangement }
@@ -204,14 +204,10 @@ proof fn step_is_peaceful(trip: Trip, next: Arrangement) {
   }
 }
 
-spec fn Trip.progress(self, next: Arrangement, lid: Lid) -> Int {
-  @cupboard.lid_gain(lid, @from, @goal).abs() - @cupboard.lid_gain(lid, next, @goal).abs()
-}
-
 proof fn fallback_is_progress(trip: Trip, next: Arrangement, pair: Pair) {
   require trip.is_peaceful(), trip.is_fallback(pair), next.pairs.has(pair)
 
-  claim trip.progress(next, pair.lid) > 0
+  claim ranks_between(trip.cupboard, pair.lid, trip.from, next, trip.goal)
 
   fallback_is_on_the_way(trip, pair)
   start = trip.cupboard.lid_regret(pair.lid, trip.from.container_of(pair.lid))
@@ -224,27 +220,30 @@ proof fn fallback_is_progress(trip: Trip, next: Arrangement, pair: Pair) {
   }
 }
 
-proof fn step_gets_nearer(trip: Trip, next: Arrangement) {
+proof fn step_is_on_the_way(trip: Trip, next: Arrangement) {
   require trip.is_peaceful(), trip.can_step_to(next)
 
-  claim trip.cupboard.gap(next, trip.goal) < trip.cupboard.gap(trip.from, trip.goal)
+  claim lies_between(trip.cupboard, trip.from, next, trip.goal)
 
   prove every pair in next.pairs {
     if not trip.from.pairs.has(pair) {
-      trip.progress(next, pair.lid) > 0 and trip.cupboard.fits(pair)
+      ranks_between(trip.cupboard, pair.lid, trip.from, next, trip.goal)
     }
   } by {
     fallback_is_progress(trip, next, pair)
   }
-
-  entries = trip.cupboard.lids.entry_list()
-  prove every entry in entries { trip.progress(next, entry.key) >= 0 }
 }
 
-proof fn some_step_is_listed(trip: Trip, peaces: [Arrangement]) {
-  require trip.is_peaceful(), trip.losses().size > 0, lists_every_peace(trip.cupboard, peaces)
+spec fn Trip.first_step(self) -> Arrangement {
+  opaque
 
-  claim any peace in peaces { trip.can_step_to(peace) }
+  @from.imagined_after(@core(@losses()).map(held => @fallback(held)))
+}
+
+proof fn has_a_first_step(trip: Trip) {
+  require trip.is_peaceful(), trip.losses().size > 0
+
+  claim trip.can_step_to(trip.first_step())
 
   prove every held in trip.losses() {
     any other in trip.losses() { trip.displaces(held, other) }
@@ -253,44 +252,7 @@ proof fn some_step_is_listed(trip: Trip, peaces: [Arrangement]) {
     fallback_is_on_the_way(trip, trip.fallback(held))
   }
 
-  core = trip.core(trip.losses())
-  next = trip.from.imagined_after(core.map(held => trip.fallback(held)))
-  core_takes_a_step(trip, core, next)
-  step_is_peaceful(trip, next)
-  prove every peace in peaces {
-    if peace == next { trip.can_step_to(peace) }
-  } by {
-    equal_steps(trip, next, peace)
-  }
-}
-
-proof fn equal_steps(trip: Trip, a: Arrangement, b: Arrangement) {
-  require trip.can_step_to(a), every pair: Pair { a.pairs.has(pair) == b.pairs.has(pair) }
-
-  claim trip.can_step_to(b)
-}
-
-spec fn Trip.has_step_with(self, peaces: [Arrangement], circle: [Pair]) -> Bool {
-  is_circle(@from, circle) and any step in peaces {
-    @can_step_to(step) and every pair in circle { step.pairs.has(pair) }
-  }
-}
-
-proof fn circle_of_a_step_is_toward(trip: Trip, peaces: [Arrangement], circle: [Pair]) {
-  require trip.is_peaceful(), trip.has_step_with(peaces, circle)
-
-  claim is_toward(trip.cupboard, trip.from, circle, trip.goal)
-
-  prove every next: Arrangement {
-    if trip.from.becomes(circle, next) {
-      trip.cupboard.is_stable(next)
-        and trip.cupboard.gap(next, trip.goal) < trip.cupboard.gap(trip.from, trip.goal)
-    }
-  } by {
-    circle_leaves_nobody_out(trip.from, circle, next)
-    step_is_peaceful(trip, next)
-    step_gets_nearer(trip, next)
-  }
+  core_takes_a_step(trip, trip.core(trip.losses()), trip.first_step())
 }
 
 proof fn circle_leaves_nobody_out(from: Arrangement, circle: [Pair], next: Arrangement) {
@@ -333,18 +295,37 @@ proof fn someone_moves_down(cupboard: Cupboard, from: Arrangement, goal: Arrange
   }
 }
 
-proof fn some_step_leads_to_the_win(puzzle: Puzzle, from: Arrangement, goal: Arrangement) {
-  require puzzle.cupboard.is_stable(from), not is_solution(puzzle.cupboard, puzzle.demands, from)
-  require is_solution(puzzle.cupboard, puzzle.demands, goal)
+pub proof fn one_circle_reaches_a_neighbor(
+  cupboard: Cupboard,
+  from: Arrangement,
+  circle: [Pair],
+  neighbor: Arrangement,
+) {
+  require cupboard.is_stable(from), is_neighbor(cupboard, from, neighbor)
+  require is_circle(from, circle), every pair in circle { neighbor.pairs.has(pair) }
 
-  claim any peace in puzzle.peaces { trip_between(puzzle.cupboard, from, goal).can_step_to(peace) }
+  claim from.becomes(circle, neighbor)
 
-  if from.pairs.keys().first_where(pair => not goal.pairs.has(pair)) is some(held) {
-    someone_moves_down(puzzle.cupboard, from, goal, held)
-    some_step_is_listed(trip_between(puzzle.cupboard, from, goal), puzzle.peaces)
-  } else {
-    same_things_are_single(puzzle.cupboard, goal, from)
-    prove every pair in goal.pairs { from.pairs.has(pair) }
-    prove every demand in puzzle.demands { demand.holds(puzzle.cupboard, from) }
-  }
+  trip = trip_between(cupboard, from, neighbor)
+  someone_moves_down(cupboard, from, neighbor, Pair {
+    lid: circle[1].lid,
+    container: circle[0].container,
+  })
+
+  has_a_first_step(trip)
+  step_reaches_a_neighbor(trip, trip.first_step())
+  next = from.imagined_after(circle)
+  circle_leaves_nobody_out(from, circle, next)
+  step_reaches_a_neighbor(trip, next)
+}
+
+proof fn step_reaches_a_neighbor(trip: Trip, next: Arrangement) {
+  require trip.is_peaceful(),
+    trip.can_step_to(next),
+    is_neighbor(trip.cupboard, trip.from, trip.goal)
+
+  claim every pair: Pair { next.pairs.has(pair) == trip.goal.pairs.has(pair) }
+
+  step_is_peaceful(trip, next)
+  step_is_on_the_way(trip, next)
 }
