@@ -8,7 +8,7 @@ import ./kitchenware { Lid, Pair }
 import ./search { lists_every_peace }
 import ./sides {
   Side, counts_members, elopes_by_wants, keeps_partnered, losers_pair_with_winners,
-  pick_is_peaceful, pick_moves_a_lid, regrouping_leaves_nobody_out, same_things_are_single,
+  regrouping_leaves_nobody_out, same_things_are_single,
 }
 
 pub spec fn is_circle(from: Arrangement, pairs: [Pair]) -> Bool {

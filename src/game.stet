@@ -132,6 +132,8 @@ pub fn Game.circles(self) -> List<List<Pair>> {
     }
   }
 
+  claim if @hint is some(:circle(shown)) { succeeds and result.has(shown) }
+
   if not @puzzle.cupboard.is_peaceful(@present) { fail Refusal.no_peace }
   open_circles(@puzzle.cupboard, @puzzle.peaces, @present)
 }

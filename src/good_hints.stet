@@ -7,7 +7,8 @@ pub spec fn Hint.suits(self, puzzle: Puzzle, present: Arrangement) -> Bool {
   match self {
     :nudge(pair) =>
       not cupboard.is_stable(present) and cupboard.fits(pair) and not present.pairs.has(pair)
-    :circle(pairs) => is_circle(present, pairs) and every pair in pairs { cupboard.fits(pair) }
+    :circle(pairs) => is_open(cupboard, present, pairs)
+      and every pair in pairs { cupboard.fits(pair) }
   }
 }
 

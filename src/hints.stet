@@ -3,15 +3,17 @@ part good_hints, proofs/hints
 
 import ./arrangement { Arrangement, following, only_the_circle_moves }
 import ./circles {
-  between_is_nearer, first_circle, is_circle, is_neighbor, lies_between,
-  one_circle_reaches_a_neighbor, some_neighbor_is_on_the_way,
+  begins_with_first_lid, between_is_nearer, equal_neighbors, first_circle, is_circle, is_neighbor,
+  is_open, lies_between, one_circle_reaches_a_neighbor, some_neighbor_is_on_the_way,
 }
 import ./cupboard { Cupboard, elopes_by_gain, equals_stand_alike }
 import ./demands { is_solution }
 import ./kitchenware { Lid, Pair }
 import ./puzzle { Puzzle }
 import ./search { lists_every_peace }
-import ./sides { keeps_partnered, same_things_are_single }
+import ./sides {
+  Side, keeps_partnered, pick_is_peaceful, pick_moves_the_lids, same_things_are_single,
+}
 
 pub type Hint =
   | nudge(Pair)         // a step toward peace
@@ -81,6 +83,7 @@ fn step_toward_win(puzzle: Puzzle, present: Arrangement) -> List<Pair> {
   claim never panics
   claim is_circle(present, result) and every pair in result { puzzle.cupboard.fits(pair) }
   claim circle_helps(puzzle, present, result)
+  claim is_open(puzzle.cupboard, present, result)
 
   cupboard = puzzle.cupboard
   solutions = puzzle.peaces.filter(peace => puzzle.is_won_by(peace))
@@ -88,10 +91,21 @@ fn step_toward_win(puzzle: Puzzle, present: Arrangement) -> List<Pair> {
     else panic("a puzzle can be won")
   prove cupboard.gap(present, goal) == places_to_win(puzzle, present)
   helpful = circles_toward(puzzle, present, goal)
-  gentlest = helpful.min_by(circle => distance(cupboard, present, present.after(circle)))
+  gentlest = helpful.min_by(circle => upheaval(cupboard, present, circle))
     else panic("some rotation leads toward the goal")
   proof circle_toward_the_nearest_win_helps(puzzle, present, gentlest, goal)
+  proof gentlest_circle_is_open(puzzle, present, helpful, gentlest, goal)
   gentlest
+}
+
+// How many places a circle moves its lids, in all.
+fn upheaval(cupboard: Cupboard, present: Arrangement, circle: [Pair]) -> Int {
+  claim never panics
+  claim result == cupboard.gap(present, present.imagined_after(circle))
+
+  next = present.after(circle)
+  proof equals_stand_alike(cupboard, next, present.imagined_after(circle), present)
+  distance(cupboard, present, next)
 }
 
 fn circles_toward(puzzle: Puzzle, present: Arrangement, goal: Arrangement) -> List<List<Pair>> {
@@ -104,6 +118,9 @@ fn circles_toward(puzzle: Puzzle, present: Arrangement, goal: Arrangement) -> Li
   claim every circle in result {
     is_circle(present, circle) and is_toward(puzzle.cupboard, present, circle, goal)
   }
+
+  claim every circle in result { begins_with_first_lid(circle) }
+  claim reaches_each_nearer_neighbor(puzzle, present, result, goal)
 
   prove every peace in puzzle.peaces {
     keeps_partnered(present, peace) and keeps_partnered(peace, present)

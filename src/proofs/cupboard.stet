@@ -120,6 +120,7 @@ pub proof fn equals_stand_alike(
   claim every lid: Lid { a.container_of(lid) == b.container_of(lid) }
   claim every container: Container { a.lid_of(container) == b.lid_of(container) }
   claim cupboard.gap(a, other) == cupboard.gap(b, other)
+  claim cupboard.gap(other, a) == cupboard.gap(other, b)
   claim if cupboard.is_stable(a) { cupboard.is_stable(b) }
 }
 

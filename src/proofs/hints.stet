@@ -152,3 +152,130 @@ proof fn spreads(gains: [Int], start: Int, end: Int) {
 
   if start < end { spreads(gains, start, end - 1) }
 }
+
+spec fn reaches_each_nearer_neighbor(
+  puzzle: Puzzle,
+  from: Arrangement,
+  helpful: [List<Pair>],
+  goal: Arrangement,
+) -> Bool {
+  every peace in puzzle.peaces {
+    not is_nearer_neighbor(puzzle.cupboard, from, peace, goal)
+      or any circle in helpful { from.becomes(circle, peace) }
+  }
+}
+
+// Some neighbor is on the way both to the circle's peace and to the goal. Its circle would be
+// gentler, unless it's the same one.
+proof fn gentlest_circle_is_open(
+  puzzle: Puzzle,
+  from: Arrangement,
+  helpful: [List<Pair>],
+  gentlest: [Pair],
+  goal: Arrangement,
+) {
+  require puzzle.cupboard.is_stable(from), puzzle.cupboard.is_stable(goal)
+  require is_toward(puzzle.cupboard, from, gentlest, goal)
+  require reaches_each_nearer_neighbor(puzzle, from, helpful, goal)
+  require every circle in helpful {
+    puzzle.cupboard.gap(from, from.imagined_after(gentlest))
+      <= puzzle.cupboard.gap(from, from.imagined_after(circle))
+  }
+
+  claim is_neighbor(puzzle.cupboard, from, from.imagined_after(gentlest))
+
+  cupboard = puzzle.cupboard
+  next = from.imagined_after(gentlest)
+  prove cupboard.is_stable(next) and cupboard.gap(next, goal) < cupboard.gap(from, goal)
+  some_neighbor_is_on_both_ways(puzzle, from, next, goal)
+  if puzzle.peaces.first_where(
+    peace => is_nearer_neighbor(cupboard, from, peace, goal)
+      and lies_between(cupboard, from, peace, next)
+  ) is some(neighbor) {
+    if helpful.first_where(circle => from.becomes(circle, neighbor)) is some(circle) {
+      equals_stand_alike(cupboard, neighbor, from.imagined_after(circle), from)
+    }
+
+    prove cupboard.gap(from, next) <= cupboard.gap(from, neighbor)
+    between_is_nearer(cupboard, from, neighbor, next)
+    equal_neighbors(cupboard, from, neighbor, from, next)
+  }
+}
+
+proof fn some_neighbor_is_on_both_ways(
+  puzzle: Puzzle,
+  from: Arrangement,
+  next: Arrangement,
+  goal: Arrangement,
+) {
+  require puzzle.cupboard.is_stable(from),
+    puzzle.cupboard.is_stable(next),
+    puzzle.cupboard.is_stable(goal)
+  require puzzle.cupboard.gap(next, goal) < puzzle.cupboard.gap(from, goal)
+
+  claim any peace in puzzle.peaces {
+    is_nearer_neighbor(puzzle.cupboard, from, peace, goal)
+      and lies_between(puzzle.cupboard, from, peace, next)
+  }
+
+  cupboard = puzzle.cupboard
+  nearer = cupboard.lids.entry_list().first_where(
+    entry => cupboard.lid_gain(entry.key, next, goal).abs()
+      < cupboard.lid_gain(entry.key, from, goal).abs()
+  )
+  prove nearer is not none
+  if nearer is some(entry) {
+    side = if cupboard.lid_gain(entry.key, from, goal) > 0 { Side.lids } else { Side.containers }
+    parting = fork(side, cupboard, from, next, goal)
+    prove cupboard.is_stable(parting)
+        and cupboard.lid_gain(entry.key, from, parting) != 0
+        and lies_between(cupboard, from, parting, next)
+        and lies_between(cupboard, from, parting, goal) by {
+      fork_is_on_both_ways(side, cupboard, from, next, goal)
+    }
+
+    if from == parting { equals_stand_alike(cupboard, from, parting, from) }
+    some_neighbor_is_on_the_way(cupboard, puzzle.peaces, from, parting)
+    if puzzle.peaces.first_where(
+      peace => is_neighbor(cupboard, from, peace) and lies_between(cupboard, from, peace, parting)
+    ) is some(neighbor) {
+      prove lies_between(cupboard, from, neighbor, next)
+      between_is_nearer(cupboard, from, neighbor, goal)
+    }
+  }
+}
+
+// The peace in which this side has gained just what it gains on both ways.
+spec fn fork(
+  side: Side,
+  cupboard: Cupboard,
+  from: Arrangement,
+  a: Arrangement,
+  b: Arrangement,
+) -> Arrangement {
+  side.pick(cupboard, from, side.other().pick(cupboard, a, b))
+}
+
+proof fn fork_is_on_both_ways(
+  side: Side,
+  cupboard: Cupboard,
+  from: Arrangement,
+  a: Arrangement,
+  b: Arrangement,
+) {
+  require cupboard.is_stable(from), cupboard.is_stable(a), cupboard.is_stable(b)
+
+  claim cupboard.is_stable(fork(side, cupboard, from, a, b))
+  claim every lid: Lid {
+    cupboard.lid_gain(lid, from, fork(side, cupboard, from, a, b)) == match side {
+      :lids => max(0, min(cupboard.lid_gain(lid, from, a), cupboard.lid_gain(lid, from, b)))
+      :containers => min(0, max(cupboard.lid_gain(lid, from, a), cupboard.lid_gain(lid, from, b)))
+    }
+  }
+
+  worse = side.other().pick(cupboard, a, b)
+  pick_is_peaceful(side.other(), cupboard, a, b)
+  pick_is_peaceful(side, cupboard, from, worse)
+  pick_moves_the_lids(side.other(), cupboard, a, b)
+  pick_moves_the_lids(side, cupboard, from, worse)
+}

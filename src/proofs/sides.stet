@@ -240,32 +240,39 @@ pub proof fn pick_is_peaceful(side: Side, cupboard: Cupboard, from: Arrangement,
 }
 
 // When the containers pick, each lid gets the worse of its two partners.
-pub proof fn pick_moves_a_lid(
+pub spec fn Side.picked_gain(self, gain: Int) -> Int {
+  if self is :lids { max(gain, 0) } else { min(gain, 0) }
+}
+
+pub proof fn pick_moves_the_lids(
   side: Side,
   cupboard: Cupboard,
   from: Arrangement,
   to: Arrangement,
-  lid: Lid,
 ) {
   require cupboard.is_stable(from), cupboard.is_stable(to)
 
-  claim cupboard.lid_gain(lid, from, side.pick(cupboard, from, to)) == match side {
-    :lids => max(cupboard.lid_gain(lid, from, to), 0)
-    :containers => min(cupboard.lid_gain(lid, from, to), 0)
+  claim every lid: Lid {
+    cupboard.lid_gain(lid, from, side.pick(cupboard, from, to))
+      == side.picked_gain(cupboard.lid_gain(lid, from, to))
   }
 
   picked = side.pick(cupboard, from, to)
   joined = side.losses(cupboard, to, from)
   picks_never_clash(side, cupboard, from, to)
   prove every pair in picked.pairs { from.pairs.has(pair) or joined.has(pair) }
-  if to.container_of(lid) is some(container) {
-    new = Pair { lid, container }
-    interests_are_opposed(cupboard, from, to, new)
-    prove picked.container_of(lid)
-      == if joined.has(new) { to.container_of(lid) } else { from.container_of(lid) }
-  } else {
-    same_things_are_single(cupboard, from, to)
-    prove from.container_of(lid) is none and picked.container_of(lid) is none
+  prove every lid: Lid {
+    cupboard.lid_gain(lid, from, picked) == side.picked_gain(cupboard.lid_gain(lid, from, to))
+  } by {
+    if to.container_of(lid) is some(container) {
+      new = Pair { lid, container }
+      interests_are_opposed(cupboard, from, to, new)
+      prove picked.container_of(lid)
+        == if joined.has(new) { to.container_of(lid) } else { from.container_of(lid) }
+    } else {
+      same_things_are_single(cupboard, from, to)
+      prove from.container_of(lid) is none and picked.container_of(lid) is none
+    }
   }
 }
 
@@ -310,15 +317,7 @@ proof fn best_in_all_is_best_for_each(
   } by {
     picked = side.pick(cupboard, best, other)
     pick_is_peaceful(side, cupboard, best, other)
-    prove every lid: Lid {
-      cupboard.lid_gain(lid, best, picked) == match side {
-        :lids => max(cupboard.lid_gain(lid, best, other), 0)
-        :containers => min(cupboard.lid_gain(lid, best, other), 0)
-      }
-    } by {
-      pick_moves_a_lid(side, cupboard, best, other, lid)
-    }
-
+    pick_moves_the_lids(side, cupboard, best, other)
     prove peaces.has(picked)
     if peaces.first_where(peace => peace == picked) is some(listed) {
       equals_stand_alike(cupboard, picked, listed, best)
