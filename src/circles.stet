@@ -8,7 +8,7 @@ import ./kitchenware { Lid, Pair }
 import ./search { lists_every_peace }
 import ./sides {
   Side, counts_members, elopes_by_wants, keeps_partnered, losers_pair_with_winners,
-  regrouping_leaves_nobody_out, same_things_are_single,
+  regrouping_leaves_nobody_out, same_places_same_peace,
 }
 
 pub spec fn is_circle(from: Arrangement, pairs: [Pair]) -> Bool {
@@ -56,9 +56,9 @@ pub spec fn is_neighbor(cupboard: Cupboard, from: Arrangement, to: Arrangement) 
 
 // A circle could be written from any of its lids, and counts only as written from the first.
 pub spec fn is_open(cupboard: Cupboard, from: Arrangement, circle: [Pair]) -> Bool {
-  is_circle(from, circle)
-    and begins_with_first_lid(circle)
-    and is_neighbor(cupboard, from, from.imagined_after(circle))
+  is_circle(from, circle) and begins_with_first_lid(circle) and every next: Arrangement {
+    not from.becomes(circle, next) or is_neighbor(cupboard, from, next)
+  }
 }
 
 // Those in which the lids move up come first, and each group is in the order of its first lids.

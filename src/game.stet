@@ -7,6 +7,7 @@ import ./cupboard { Cupboard }
 import ./demands { is_solution }
 import ./hints { Hint, next_hint }
 import ./kitchenware { Container, Lid, Pair }
+import ./par { can_steer }
 import ./puzzle { Puzzle }
 import ./sides { Side }
 
@@ -115,10 +116,9 @@ pub fn Game.clear(edit self) {
 
 pub fn Game.propose(edit self, side: Side) {
   claim @has_proposed(old self, side)
+  claim can_steer(@puzzle.cupboard, old @present, @present)
 
-  best = side.best_peace(@puzzle.cupboard, @puzzle.peaces)
-  proof sides.equals_are_liked_alike(side, @puzzle.cupboard, best, @present)
-  @move_to(best)
+  @move_to(side.best_peace(@puzzle.cupboard, @puzzle.peaces))
 }
 
 pub fn Game.circles(self) -> List<List<Pair>> {
@@ -142,6 +142,7 @@ pub fn Game.circles(self) -> List<List<Pair>> {
 pub fn Game.take_circle(edit self, asked: Int?) {
   claim succeeds == (old self).can_take_circle(asked)
   claim if succeeds { @has_taken_circle(old self, asked) } else { identical(self, old self) }
+  claim if succeeds { can_steer(@puzzle.cupboard, old @present, @present) }
 
   listed = @circles()
   number = asked else fail Refusal.no_such_circle

@@ -3,8 +3,8 @@ part good_hints, proofs/hints
 
 import ./arrangement { Arrangement, following, only_the_circle_moves }
 import ./circles {
-  begins_with_first_lid, between_is_nearer, equal_neighbors, first_circle, is_circle, is_neighbor,
-  is_open, lies_between, one_circle_reaches_a_neighbor, some_neighbor_is_on_the_way,
+  begins_with_first_lid, between_is_nearer, circle_to_a_neighbor_is_open, first_circle, is_circle,
+  is_neighbor, is_open, lies_between, one_circle_reaches_a_neighbor, some_neighbor_is_on_the_way,
 }
 import ./cupboard { Cupboard, elopes_by_gain, equals_stand_alike }
 import ./demands { is_solution }

@@ -5,7 +5,7 @@ import ./cook
 import ./cupboard { Cupboard }
 import ./demands { Demand, is_solution, wins }
 import ./levels { Level }
-import ./par { fewest_moves }
+import ./par { fewest_moves, is_par }
 import ./search { lists_every_peace, peaceful_arrangements }
 import ./stocking
 
@@ -18,6 +18,8 @@ pub type Puzzle {
   // Every puzzle can be won.
   claim any peace in @peaces { is_solution(@cupboard, @demands, peace) }
   claim lists_every_peace(@cupboard, @peaces)
+  // By `propose` and `circle` alone, par can be made, and can't be beaten.
+  claim is_par(@cupboard, @demands, @par)
 
 // Returns none if there's no way to win.
 pub fn Puzzle.of(cupboard: Cupboard, demands: [Demand]) -> Puzzle? {

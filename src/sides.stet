@@ -4,7 +4,7 @@ part proofs/sides
 import ./arrangement { Arrangement, has_no_rival }
 import ./cupboard {
   Cupboard, elopes_by_gain, elopes_by_regret, equals_stand_alike, gain_is_a_loss,
-  gains_lower_the_total, has_no_ties,
+  gains_lower_the_total, has_no_ties, loss_is_a_gain,
 }
 import ./kitchenware { Container, Lid, Pair }
 import ./search { lists_every_peace }
@@ -28,6 +28,7 @@ pub spec fn Side.likes_best(self, cupboard: Cupboard, best: Arrangement) -> Bool
 // The peace that's best for the containers is the one that's worst for the lids.
 pub fn Side.best_peace(self, cupboard: Cupboard, peaces: [Arrangement]) -> Arrangement {
   proved require lists_every_peace(cupboard, peaces), peaces.size > 0
+  claim every peace: Arrangement { @likes_best(cupboard, peace) == (peace == result) }
   claim @likes_best(cupboard, result)
 
   found = match self {
@@ -37,5 +38,6 @@ pub fn Side.best_peace(self, cupboard: Cupboard, peaces: [Arrangement]) -> Arran
 
   best = found else panic("a puzzle has a peaceful arrangement")
   proof best_in_all_is_best_for_each(self, cupboard, peaces, best)
+  proof only_one_peace_is_best(self, cupboard, best)
   best
 }

@@ -78,6 +78,24 @@ proof fn only_listed_peaces_come_between(
   }
 }
 
+pub proof fn circle_to_a_neighbor_is_open(
+  cupboard: Cupboard,
+  from: Arrangement,
+  circle: [Pair],
+  neighbor: Arrangement,
+) {
+  require is_circle(from, circle), begins_with_first_lid(circle)
+  require from.becomes(circle, neighbor), is_neighbor(cupboard, from, neighbor)
+
+  claim is_open(cupboard, from, circle)
+
+  prove every next: Arrangement {
+    if from.becomes(circle, next) { is_neighbor(cupboard, from, next) }
+  } by {
+    equal_neighbors(cupboard, from, neighbor, from, next)
+  }
+}
+
 proof fn each_neighbor_has_one_circle(
   cupboard: Cupboard,
   from: Arrangement,
@@ -103,7 +121,7 @@ proof fn each_neighbor_has_one_circle(
     from.imagined_after(circle) == neighbors[at] and is_open(cupboard, from, circle)
   } by {
     one_circle_reaches_a_neighbor(cupboard, from, circle, neighbors[at])
-    equal_neighbors(cupboard, from, neighbors[at], from, from.imagined_after(circle))
+    circle_to_a_neighbor_is_open(cupboard, from, circle, neighbors[at])
   }
 
   prove every circle: List<Pair> {
@@ -149,25 +167,14 @@ proof fn go_round_together(from: Arrangement, next: Arrangement, a: [Pair], b: [
   }
 }
 
-proof fn same_places_same_peace(cupboard: Cupboard, a: Arrangement, b: Arrangement) {
+proof fn no_gap_same_peace(cupboard: Cupboard, a: Arrangement, b: Arrangement) {
   require cupboard.is_stable(a), cupboard.is_stable(b), cupboard.gap(a, b) == 0
 
   claim a == b
 
   prove every entry in cupboard.lids.entry_list() { cupboard.lid_gain(entry.key, a, b) == 0 }
-  prove every lid: Lid { cupboard.lid_gain(lid, a, b) == 0 }
-  prove every held in a.pairs {
-    every new in b.pairs {
-      if held.lid == new.lid { held == new }
-    }
-  } by {
-    prove cupboard.lid_gain(held.lid, a, b) == 0
-    has_no_ties(cupboard, held, new)
-  }
 
-  same_things_are_single(cupboard, a, b)
-  same_things_are_single(cupboard, b, a)
-  prove every pair: Pair { a.pairs.has(pair) == b.pairs.has(pair) }
+  same_places_same_peace(cupboard, a, b)
 }
 
 pub proof fn between_is_nearer(
@@ -183,8 +190,8 @@ pub proof fn between_is_nearer(
   claim middle == from or cupboard.gap(middle, to) < cupboard.gap(from, to)
 
   gaps_add_up(cupboard, from, middle, to)
-  if cupboard.gap(from, middle) == 0 { same_places_same_peace(cupboard, from, middle) }
-  if cupboard.gap(middle, to) == 0 { same_places_same_peace(cupboard, middle, to) }
+  if cupboard.gap(from, middle) == 0 { no_gap_same_peace(cupboard, from, middle) }
+  if cupboard.gap(middle, to) == 0 { no_gap_same_peace(cupboard, middle, to) }
 }
 
 proof fn gaps_add_up(cupboard: Cupboard, from: Arrangement, middle: Arrangement, to: Arrangement) {

@@ -175,6 +175,7 @@ proof fn gentlest_circle_is_open(
   goal: Arrangement,
 ) {
   require puzzle.cupboard.is_stable(from), puzzle.cupboard.is_stable(goal)
+  require is_circle(from, gentlest), begins_with_first_lid(gentlest)
   require is_toward(puzzle.cupboard, from, gentlest, goal)
   require reaches_each_nearer_neighbor(puzzle, from, helpful, goal)
   require every circle in helpful {
@@ -182,7 +183,7 @@ proof fn gentlest_circle_is_open(
       <= puzzle.cupboard.gap(from, from.imagined_after(circle))
   }
 
-  claim is_neighbor(puzzle.cupboard, from, from.imagined_after(gentlest))
+  claim is_open(puzzle.cupboard, from, gentlest)
 
   cupboard = puzzle.cupboard
   next = from.imagined_after(gentlest)
@@ -198,7 +199,7 @@ proof fn gentlest_circle_is_open(
 
     prove cupboard.gap(from, next) <= cupboard.gap(from, neighbor)
     between_is_nearer(cupboard, from, neighbor, next)
-    equal_neighbors(cupboard, from, neighbor, from, next)
+    circle_to_a_neighbor_is_open(cupboard, from, gentlest, neighbor)
   }
 }
 

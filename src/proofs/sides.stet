@@ -336,15 +336,46 @@ proof fn best_in_all_is_best_for_each(
   }
 }
 
-pub proof fn equals_are_liked_alike(
-  side: Side,
-  cupboard: Cupboard,
-  a: Arrangement,
-  b: Arrangement,
-) {
-  require side.likes_best(cupboard, a)
+pub proof fn same_places_same_peace(cupboard: Cupboard, a: Arrangement, b: Arrangement) {
+  require cupboard.is_stable(a), cupboard.is_stable(b)
+  require every lid: Lid { cupboard.lid_gain(lid, a, b) == 0 }
 
-  claim if a == b { side.likes_best(cupboard, b) }
+  claim a == b
 
-  if a == b { equals_stand_alike(cupboard, a, b, a) }
+  prove every held in a.pairs {
+    every new in b.pairs {
+      if held.lid == new.lid { held == new }
+    }
+  } by {
+    prove cupboard.lid_gain(held.lid, a, b) == 0
+    has_no_ties(cupboard, held, new)
+  }
+
+  same_things_are_single(cupboard, a, b)
+  same_things_are_single(cupboard, b, a)
+  prove every pair: Pair { a.pairs.has(pair) == b.pairs.has(pair) }
+}
+
+proof fn only_one_peace_is_best(side: Side, cupboard: Cupboard, best: Arrangement) {
+  require side.likes_best(cupboard, best)
+
+  claim every other: Arrangement { side.likes_best(cupboard, other) == (other == best) }
+
+  prove every other: Arrangement {
+    if other == best { side.likes_best(cupboard, other) }
+  } by {
+    equals_stand_alike(cupboard, best, other, best)
+  }
+
+  prove every other: Arrangement {
+    if side.likes_best(cupboard, other) { other == best }
+  } by {
+    prove side.gains_nothing(cupboard, best, other) and side.gains_nothing(cupboard, other, best)
+    prove every lid: Lid { cupboard.lid_gain(lid, other, best) == 0 } by {
+      if cupboard.lid_gain(lid, other, best) < 0 { loss_is_a_gain(cupboard, other, best, lid) }
+      if cupboard.lid_gain(lid, best, other) < 0 { loss_is_a_gain(cupboard, best, other, lid) }
+    }
+
+    same_places_same_peace(cupboard, other, best)
+  }
 }
