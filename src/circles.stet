@@ -95,17 +95,9 @@ fn neighbors_of(
   proved require lists_every_peace(cupboard, peaces)
   claim lists_every_neighbor(cupboard, present, result)
 
-  prove every other: Arrangement {
-    every peace in peaces {
-      if peace == other and is_neighbor(cupboard, present, other) {
-        is_neighbor(cupboard, present, peace)
-      }
-    }
-  } by {
-    equal_neighbors(cupboard, present, other, present, peace)
-  }
-
-  peaces.filter(peace => are_neighbors(cupboard, peaces, present, peace))
+  neighbors = peaces.filter(peace => are_neighbors(cupboard, peaces, present, peace))
+  proof every_neighbor_is_listed(cupboard, peaces, present, neighbors)
+  neighbors
 }
 
 fn are_neighbors(

@@ -10,7 +10,6 @@ import ./cupboard { Cupboard, elopes_by_gain, equals_stand_alike }
 import ./demands { is_solution }
 import ./kitchenware { Lid, Pair }
 import ./puzzle { Puzzle }
-import ./search { lists_every_peace }
 import ./sides {
   Side, keeps_partnered, pick_is_peaceful, pick_moves_the_lids, same_things_are_single,
 }

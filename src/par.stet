@@ -2,9 +2,7 @@
 part proofs/par
 
 import ./arrangement { Arrangement }
-import ./circles {
-  circle_to_a_neighbor_is_open, equal_neighbors, is_open, open_circle_keeps_the_peace, open_circles,
-}
+import ./circles { equal_neighbors, is_open, open_circles }
 import ./cupboard { Cupboard, equals_stand_alike }
 import ./demands { Demand, is_solution, wins }
 import ./kitchenware { Pair }
@@ -55,28 +53,14 @@ pub fn fewest_moves(cupboard: Cupboard, demands: [Demand], peaces: [Arrangement]
 
     proof no_win_yet(cupboard, demands, moves, newest)
     next = newest.flat_map(reached => destinations(cupboard, peaces, reached))
-    prove every from in newest {
-      every to: Arrangement {
-        if can_steer(cupboard, from, to) { next.has(to) }
-      }
-    } by {
-      prove destinations(cupboard, peaces, from).has(to)
-      prove every found in destinations(cupboard, peaces, from) { next.has(found) }
+    prove every from in newest { has_all_from(cupboard, from, next) } by {
+      holds_the_same_ones(cupboard, from, destinations(cupboard, peaces, from), next)
     }
 
     proof one_move_further(cupboard, moves, newest, next)
-    proof equals_are_listed_alike(next)
+    proof splits_in_two(unreached, next)
     newest = unreached.filter(peace => next.has(peace))
-    prove every to: Arrangement {
-      if unreached.has(to) and next.has(to) { newest.has(to) }
-    }
-
-    spec before = unreached
     unreached.retain(peace => not next.has(peace))
-    prove every to: Arrangement {
-      if before.has(to) and not next.has(to) { unreached.has(to) }
-    }
-
     moves += 1
   }
 

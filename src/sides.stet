@@ -3,8 +3,8 @@ part proofs/sides
 
 import ./arrangement { Arrangement, has_no_rival }
 import ./cupboard {
-  Cupboard, elopes_by_gain, elopes_by_regret, equals_stand_alike, gain_is_a_loss,
-  gains_lower_the_total, has_no_ties, loss_is_a_gain,
+  Cupboard, elopes_by_regret, equals_stand_alike, gain_is_a_loss, gains_lower_the_total,
+  has_no_ties, loss_is_a_gain,
 }
 import ./kitchenware { Container, Lid, Pair }
 import ./search { lists_every_peace }

@@ -36,6 +36,28 @@ pub proof fn equal_neighbors(
   }
 }
 
+proof fn every_neighbor_is_listed(
+  cupboard: Cupboard,
+  peaces: [Arrangement],
+  from: Arrangement,
+  neighbors: [Arrangement],
+) {
+  require lists_every_peace(cupboard, peaces)
+  require identical(neighbors, peaces.filter(peace => is_neighbor(cupboard, from, peace)))
+
+  claim lists_every_neighbor(cupboard, from, neighbors)
+
+  prove search.has_no_repeats(neighbors)
+  prove every other: Arrangement {
+    if is_neighbor(cupboard, from, other) { neighbors.has(other) }
+  } by {
+    if peaces.first_where(peace => peace == other) is some(listed) {
+      equal_neighbors(cupboard, from, other, from, listed)
+      prove any neighbor in neighbors { identical(neighbor, listed) }
+    }
+  }
+}
+
 proof fn nothing_comes_between(
   cupboard: Cupboard,
   from: Arrangement,
@@ -146,11 +168,9 @@ proof fn has_one_spelling(from: Arrangement, a: [Pair], b: [Pair]) {
   prove every pair in b { next.pairs.has(pair) }
   prove not from.pairs.has(a[0]) and not from.pairs.has(b[0])
   prove b.has(a[0]) and a.has(b[0])
-  prove a[0] == b[0]
   last = min(a.size, b.size) - 1
   go_round_together(from, next, a, b, last)
   prove a[following(last, a.size)].lid == b[following(last, b.size)].lid
-  prove a.size == b.size
 }
 
 proof fn go_round_together(from: Arrangement, next: Arrangement, a: [Pair], b: [Pair], last: Int) {
@@ -163,7 +183,6 @@ proof fn go_round_together(from: Arrangement, next: Arrangement, a: [Pair], b: [
   if last > 0 {
     go_round_together(from, next, a, b, last - 1)
     prove a[last - 1] == b[last - 1]
-    prove a[last].lid == b[last].lid
   }
 }
 
@@ -190,6 +209,8 @@ pub proof fn between_is_nearer(
   claim middle == from or cupboard.gap(middle, to) < cupboard.gap(from, to)
 
   gaps_add_up(cupboard, from, middle, to)
+
+  // Neither part of the gap is 0, unless its ends are the same peace.
   if cupboard.gap(from, middle) == 0 { no_gap_same_peace(cupboard, from, middle) }
   if cupboard.gap(middle, to) == 0 { no_gap_same_peace(cupboard, middle, to) }
 }
@@ -198,12 +219,6 @@ proof fn gaps_add_up(cupboard: Cupboard, from: Arrangement, middle: Arrangement,
   require lies_between(cupboard, from, middle, to)
 
   claim cupboard.gap(from, middle) + cupboard.gap(middle, to) == cupboard.gap(from, to)
-
-  prove every entry in cupboard.lids.entry_list() {
-    cupboard.lid_gain(entry.key, from, middle).abs()
-        + cupboard.lid_gain(entry.key, middle, to).abs()
-      == cupboard.lid_gain(entry.key, from, to).abs()
-  }
 }
 
 // If the goal isn't a neighbor, some nearer peace is on the way to it.

@@ -39,8 +39,6 @@ proof fn neighbor_has_a_new_pair(cupboard: Cupboard, from: Arrangement, to: Arra
   require cupboard.is_stable(from), is_neighbor(cupboard, from, to)
 
   claim any new in to.pairs { not from.pairs.has(new) }
-
-  same_things_are_single(cupboard, from, to)
 }
 
 proof fn some_neighbor_is_nearer_the_win(puzzle: Puzzle, from: Arrangement, goal: Arrangement) {
@@ -50,10 +48,6 @@ proof fn some_neighbor_is_nearer_the_win(puzzle: Puzzle, from: Arrangement, goal
   claim any peace in puzzle.peaces { is_nearer_neighbor(puzzle.cupboard, from, peace, goal) }
 
   cupboard = puzzle.cupboard
-  prove if from == goal {
-    every demand in puzzle.demands { demand.holds(cupboard, from) }
-  }
-
   some_neighbor_is_on_the_way(cupboard, puzzle.peaces, from, goal)
   prove every peace in puzzle.peaces {
     if is_neighbor(cupboard, from, peace) and lies_between(cupboard, from, peace, goal) {
@@ -187,7 +181,6 @@ proof fn gentlest_circle_is_open(
 
   cupboard = puzzle.cupboard
   next = from.imagined_after(gentlest)
-  prove cupboard.is_stable(next) and cupboard.gap(next, goal) < cupboard.gap(from, goal)
   some_neighbor_is_on_both_ways(puzzle, from, next, goal)
   if puzzle.peaces.first_where(
     peace => is_nearer_neighbor(cupboard, from, peace, goal)
@@ -276,7 +269,7 @@ proof fn fork_is_on_both_ways(
 
   worse = side.other().pick(cupboard, a, b)
   pick_is_peaceful(side.other(), cupboard, a, b)
-  pick_is_peaceful(side, cupboard, from, worse)
+  pick_is_peaceful(side, cupboard, from, worse)  // The fork is a pick from two peaces too.
   pick_moves_the_lids(side.other(), cupboard, a, b)
   pick_moves_the_lids(side, cupboard, from, worse)
 }

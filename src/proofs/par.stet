@@ -61,22 +61,9 @@ proof fn one_move_further(
       }
     }
   } by {
-    steering_makes_peace(cupboard, from, to)
     if newest.first_where(reached => reached == from) is some(same) {
       equals_steer_alike(cupboard, from, same, to)
     }
-  }
-}
-
-proof fn steering_makes_peace(cupboard: Cupboard, from: Arrangement, to: Arrangement) {
-  require can_steer(cupboard, from, to)
-
-  claim cupboard.is_stable(to)
-
-  prove every circle: List<Pair> {
-    if is_open(cupboard, from, circle) and from.becomes(circle, to) { cupboard.is_stable(to) }
-  } by {
-    open_circle_keeps_the_peace(cupboard, from, circle)
   }
 }
 
@@ -98,7 +85,6 @@ proof fn equals_steer_alike(
   } by {
     equals_move_alike(from, same, circle)
     equal_neighbors(cupboard, from, to, same, to)
-    circle_to_a_neighbor_is_open(cupboard, same, circle, to)
   }
 }
 
@@ -112,16 +98,6 @@ proof fn has_one_outcome(from: Arrangement, joined: [Pair], next: Arrangement) {
   require from.becomes(joined, next)
 
   claim every to: Arrangement { (next == to) == from.becomes(joined, to) }
-
-  prove every to: Arrangement {
-    if next == to { from.becomes(joined, to) }
-  }
-
-  prove every to: Arrangement {
-    if from.becomes(joined, to) { next == to }
-  } by {
-    prove every pair: Pair { next.pairs.has(pair) == to.pairs.has(pair) }
-  }
 }
 
 proof fn each_has_one_outcome(from: Arrangement, listed: [List<Pair>], outcomes: [Arrangement]) {
@@ -145,4 +121,35 @@ proof fn equals_are_listed_alike(listed: [Arrangement]) {
       if a == b { listed.has(a) == listed.has(b) }
     }
   }
+}
+
+spec fn has_all_from(cupboard: Cupboard, from: Arrangement, listed: [Arrangement]) -> Bool {
+  every to: Arrangement { not can_steer(cupboard, from, to) or listed.has(to) }
+}
+
+proof fn holds_the_same_ones(
+  cupboard: Cupboard,
+  from: Arrangement,
+  few: [Arrangement],
+  more: [Arrangement],
+) {
+  require has_all_from(cupboard, from, few), every found in few { more.has(found) }
+
+  claim has_all_from(cupboard, from, more)
+
+  equals_are_listed_alike(more)
+}
+
+proof fn splits_in_two(unreached: [Arrangement], next: [Arrangement]) {
+  claim every to: Arrangement {
+    if unreached.has(to) and next.has(to) { unreached.filter(peace => next.has(peace)).has(to) }
+  }
+
+  claim every to: Arrangement {
+    if unreached.has(to) and not next.has(to) {
+      unreached.filter(peace => not next.has(peace)).has(to)
+    }
+  }
+
+  equals_are_listed_alike(next)
 }

@@ -213,6 +213,8 @@ proof fn fallback_is_progress(trip: Trip, next: Arrangement, pair: Pair) {
   start = trip.cupboard.lid_regret(pair.lid, trip.from.container_of(pair.lid))
   end = trip.cupboard.lid_regret(pair.lid, trip.goal.container_of(pair.lid))
   now = trip.cupboard.lid_regret(pair.lid, pair.container)
+
+  // The lid moves down if the fallback is its own, and up if it's the container's.
   if trip.side is :lids {
     prove start < now <= end by { elopes_by_gain(trip.cupboard, trip.from, next, pair) }
   } else {

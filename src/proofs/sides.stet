@@ -203,6 +203,7 @@ proof fn picks_never_clash(side: Side, cupboard: Cupboard, from: Arrangement, to
     partner_gains(side, cupboard, to, from, pair)
   }
 
+  // And whoever is parted has picked another.
   prove every pair in parted { side.is_among(joined, pair) } by {
     partner_gains(side.other(), cupboard, from, to, pair)
   }
@@ -220,10 +221,6 @@ pub proof fn pick_is_peaceful(side: Side, cupboard: Cupboard, from: Arrangement,
   picks_never_clash(side, cupboard, from, to)
   prove every pair in picked.pairs {
     from.pairs.has(pair) or (to.pairs.has(pair) and side.wants(cupboard, from, pair))
-  }
-
-  prove every pair in to.pairs {
-    picked.pairs.has(pair) or not side.wants(cupboard, from, pair)
   }
 
   prove every pair: Pair { not cupboard.prefer_each_other(picked, pair) } by {
@@ -282,8 +279,6 @@ proof fn interests_are_opposed(cupboard: Cupboard, from: Arrangement, to: Arrang
   claim Side.lids.wants(cupboard, from, new) == (cupboard.lid_gain(new.lid, from, to) > 0)
   claim Side.containers.wants(cupboard, from, new) == (cupboard.lid_gain(new.lid, from, to) < 0)
 
-  prove from.container_of(new.lid) is not none by { same_things_are_single(cupboard, to, from) }
-
   elopes_by_wants(:lids, cupboard, from, new)
   if from.container_of(new.lid) is some(container) {
     held = Pair { lid: new.lid, container }
@@ -325,7 +320,6 @@ proof fn best_in_all_is_best_for_each(
         gains_lower_the_total(cupboard, best, listed)
       } else {
         gains_lower_the_total(cupboard, listed, best)
-        prove every lid: Lid { cupboard.lid_gain(lid, best, other) >= 0 }
         prove every container: Container {
           cupboard.container_gain(container, best, other) <= 0
         } by {
@@ -347,13 +341,10 @@ pub proof fn same_places_same_peace(cupboard: Cupboard, a: Arrangement, b: Arran
       if held.lid == new.lid { held == new }
     }
   } by {
-    prove cupboard.lid_gain(held.lid, a, b) == 0
     has_no_ties(cupboard, held, new)
   }
 
   same_things_are_single(cupboard, a, b)
-  same_things_are_single(cupboard, b, a)
-  prove every pair: Pair { a.pairs.has(pair) == b.pairs.has(pair) }
 }
 
 proof fn only_one_peace_is_best(side: Side, cupboard: Cupboard, best: Arrangement) {
@@ -370,10 +361,8 @@ proof fn only_one_peace_is_best(side: Side, cupboard: Cupboard, best: Arrangemen
   prove every other: Arrangement {
     if side.likes_best(cupboard, other) { other == best }
   } by {
-    prove side.gains_nothing(cupboard, best, other) and side.gains_nothing(cupboard, other, best)
     prove every lid: Lid { cupboard.lid_gain(lid, other, best) == 0 } by {
       if cupboard.lid_gain(lid, other, best) < 0 { loss_is_a_gain(cupboard, other, best, lid) }
-      if cupboard.lid_gain(lid, best, other) < 0 { loss_is_a_gain(cupboard, best, other, lid) }
     }
 
     same_places_same_peace(cupboard, other, best)
