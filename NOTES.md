@@ -1,7 +1,7 @@
 # Notes
 
 ## Open questions
-None.
+- Should a long line be wrapped at 80 columns? The ticket's cases put each circle on one line, and so does the game. At level 6, about one cupboard in 1,000 has a circle that's wider, as seed 2152 does. A heading can be too, with a 20-character seed and 100 moves.
 
 ## Rules that must always hold
 1. Nothing has more than one partner.

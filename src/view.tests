@@ -88,6 +88,17 @@ test "the list gives what each circle would newly meet or break, in the cook's o
   ]
 }
 
+test "a circle stays on one line, even the rare one that's wider than 80 columns" {
+  puzzle = Puzzle.deal(:grandmother, 2152)
+  widths = puzzle.peaces.flat_map(peace => {
+    var game = Game(puzzle)
+    game.put(peace.pairs.keys())
+    circle_list(game).lines().map(line => Int(line.size))
+  })
+
+  expect widths.max() == 83
+}
+
 expect demand_text(:apart(Pair { lid: :cork, container: :jam }))
   == "Keep the cork lid off the jam jar. Last time it took pliers."
 
