@@ -8,7 +8,7 @@ A matching puzzle for the terminal. Every lid has ranked the containers that it 
 
 Type `bamboo soup` to put a lid on a container. First letters will do, so `b r, e s, i l` gives this, with each partner in brackets:
 
-    == Level 1: The Student Shelf (seed 1) ==
+    == Level 1: The Student Shelf (seed 1) == moves 1, par 2
     LIDS, and the containers that they fit, favorite first
       bamboo   airtight              soup lunch [rice]
       elastic  airtight, clear       rice [soup] lunch
@@ -22,12 +22,21 @@ Type `bamboo soup` to put a lid on a container. First letters will do, so `b r, 
     ELOPING, since both would be happier
       bamboo would steam off with lunch.
 
-`b s, e r` makes peace, but the cook isn't satisfied. From there, `hint` shows a way to another peace, and `follow` takes it:
+`b s, e r` makes peace. So do `propose lids` and `propose containers`, which make the peace that's best for that side. But the cook isn't satisfied. After `propose lids`, `circles` lists the ways to a neighboring peace, and `circle 1` takes the first:
 
-    HINT: a circle of exchanges
+    CIRCLES that keep the peace
+      1. The containers move up:
+         bamboo to lunch, iron to rice, elastic to soup
+         meets: Keep the rice pan covered by something heatproof.
+    Take one by its number, as in "circle 1".
+
+Par is the fewest moves that win from the empty cupboard by `propose` and `circle` alone. If you're stuck, `hint` chooses for you, and `follow` does what it says:
+
+    HINT: a circle of exchanges (circle 1)
       bamboo   takes the lunch box  from iron
       iron     takes the rice pan   from elastic
       elastic  takes the soup tub   from bamboo
+      meets: Keep the rice pan covered by something heatproof.
     The containers move up, the lids make do, and still nobody elopes.
     Type "follow", or "swap bamboo iron elastic".
 
@@ -39,13 +48,17 @@ The other commands are `lift`, `clear`, `undo`, `look`, `next`, `new` and `quit`
 - A lid only ever sits on a container that it fits, and a pairing that fits is never refused.
 - A lid and a container are found to be eloping exactly when both strictly prefer each other to their present situation.
 - An arrangement is judged a win exactly when it's peaceful and meets all of the demands.
-- The move that was read is the move that's made, and a line that's refused changes nothing. `undo` takes back just the last move that changed something. Each new hint counts once.
+- The move that was read is the move that's made, and a line that's refused changes nothing. `undo` takes back just the last move that changed something. Each new hint counts once, and so does each move that changes something. `undo` gives neither back, and a deal starts both at 0.
 - Only `quit` ends the sitting, and only `new` and `next` change the puzzle. They deal the level asked for with the next seed, and the game's level and seed are always those that deal its puzzle.
 - The search finds every peaceful arrangement, once each.
+- `propose` makes the peace in which everything on that side has the best partner that it has in any peace.
+- In any peace, `circles` finds every open circle once, beginning with its first lid, and nothing else. A circle is open if it leads to another peace, with no third between the two. A hint's circle is always among them.
+- `circle` takes the circle with that number, and is refused only if there's no peace or no such number. After a `propose` or a `circle` that isn't refused, nobody elopes.
+- Par can be made with `propose` and `circle` alone, and can't be beaten that way.
 - There's always a hint until you've won, and it can be followed. Before there's peace, it names a new pair that fits. After that, it's a circle of two or more lids that keeps the peace, and moves all of one side in it up their rankings and the other side down.
 - If you keep following the hints, you win, from any point in any game.
 
-These proofs begin once a line has been read as a command, and stop before the answer is put into words. They suppose that memory doesn't run out, and that you take fewer than 2^63 hints.
+These proofs begin once a line has been read as a command, and stop before the answer is put into words. They suppose that memory doesn't run out, and that you take fewer than 2^63 hints and 2^63 moves.
 
 **Checked on every deal.** The dealer throws away cupboards until one passes, and it's proved that any which passes has all of these:
 - It has one or two solutions.
@@ -55,7 +68,8 @@ These proofs begin once a line has been read as a command, and stop before the a
 
 **Only tested:**
 - Commands are read rightly, and the screen says what was found. A referee plays whole games, and judges them from the printed text and its own record of what it typed.
+- The order of the circles, which side is said to move up, the demands under each, and the number in a hint.
 - No line crashes the game. That's proved only of finding a hint and following it.
-- Dealing ends, with as many lids and containers as the level says.
+- Dealing ends, search for par included, with as many lids and containers as the level says.
 - A level and a seed always give the same cupboard.
 - The options, exiting after `quit`, the exit codes, and that each answer arrives at once.
