@@ -72,13 +72,9 @@ fn reported_elopements(screen: Str) -> List<Text> {
   reported
 }
 
-// The longest heading, with a seed of 20 characters, has room for only two digits of moves. A
-// circle is on one line, which has room for only four lids.
+// A heading is never wrapped. The longest, with a seed of 20 characters, has room for only two
+// digits of moves.
 fn fits_the_screen(line: Str) -> Bool {
-  if line.starts_with("     ") {
-    return line.split(',').list().first_items(4).join(",").size <= 80
-  }
-
   if line.cut_text("== moves ").1 is some(score) {
     return line.size - max(score.cut(',').0.size - 2, 0) <= 80
   }
@@ -301,7 +297,7 @@ fn read_circle(hint: Str, screen: Str) -> List<Couple> {
 fn Record.read_list(self, list: Str) -> List<List<Couple>> {
   judge(list)
   rows = @rows_with(@couples)
-  lines = section(list, "CIRCLES")
+  lines = section(list.replace(",\n     ", ", "), "CIRCLES")
   var circles = List<List<Couple>>(), at = 0
   while at < lines.size {
     circle = lines[at + 1].split(',').map(exchange => {
@@ -436,6 +432,10 @@ test "every screen is right, through random play and then hints" {
 test "every screen is right, whatever the deal" (level: Level, seed: Int) {
   set_time_limit(120s)
   play_at_random(level, seed)
+}
+
+test "every screen is right in a cupboard whose circles are wrapped" {
+  play_at_random(:grandmother, 2152)
 }
 
 test "any lines at all get an answer" (lines: List<Text>) {

@@ -10,8 +10,8 @@ fn shortened(answer: Str) -> Text {
   "{top.lines()[0]}\nLIDS{partners.map(partner => " {partner}").join("")}\n{bottom}"
 }
 
-fn expect_transcript(level: Level, transcript: Str) {
-  var session = Session(level, 1)
+fn expect_transcript(level: Level, transcript: Str, seed: Int = 1) {
+  var session = Session(level, seed)
   typed = transcript.lines().filter_map(line => line.strip_prefix("> "))
   expect typed.map(line => "> {line}\n{shortened(session.answer(line))}").join("\n") == transcript
 }
@@ -362,4 +362,53 @@ test "a proposal ends a hint, and can be undone" {
     > circles
     Make peace first, by hand or by "propose lids".
     """)
+}
+
+test "a circle that would pass 80 columns is wrapped" {
+  expect_transcript(
+    :grandmother,
+    """
+      > propose containers
+      == Level 6: Grandmother's Pantry (seed 2152) == moves 1, par 2
+      LIDS [lunch] [kimchi] [tea] [noodle] [rice] [soup] [pie] [mystery] [jam]
+        [x] Keep the noodle bowl covered by something heatproof.
+        [x] Keep the amber lid off the kimchi crock. It used to be colorless.
+        [ ] Keep the amber lid off the lunch box. It used to be colorless.
+        [x] Give the noodle bowl one of its top 3. It's been strung along.
+      PEACE: nobody would elope. But the cook is still tapping a spoon.
+      > circles
+      CIRCLES that keep the peace
+        1. The lids move up:
+           amber to tea, cork to mystery, hinged to kimchi, bamboo to soup,
+           foil to lunch
+           meets: Keep the amber lid off the lunch box.
+        2. The lids move up:
+           dented to rice, elastic to noodle
+           breaks: Keep the noodle bowl covered by something heatproof.
+      Take one by its number, as in "circle 1".
+      > circle 1
+      == Level 6: Grandmother's Pantry (seed 2152) == moves 2, par 2
+      LIDS [tea] [soup] [mystery] [noodle] [rice] [lunch] [pie] [kimchi] [jam]
+        [x] Keep the noodle bowl covered by something heatproof.
+        [x] Keep the amber lid off the kimchi crock. It used to be colorless.
+        [x] Keep the amber lid off the lunch box. It used to be colorless.
+        [x] Give the noodle bowl one of its top 3. It's been strung along.
+      YOU WIN, with no hints! Nobody wants a divorce, and dinner is served.
+      That took 2 moves: par.
+      That was the last level. Type "new" for another cupboard, or "quit".
+      > circles
+      CIRCLES that keep the peace
+        1. The lids move up:
+           amber to soup, bamboo to tea
+        2. The lids move up:
+           dented to rice, elastic to noodle
+           breaks: Keep the noodle bowl covered by something heatproof.
+        3. The containers move up:
+           amber to lunch, foil to soup, bamboo to kimchi, hinged to mystery,
+           cork to tea
+           breaks: Keep the amber lid off the lunch box.
+      Take one by its number, as in "circle 1".
+      """,
+    seed: 2152,
+  )
 }

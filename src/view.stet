@@ -9,6 +9,8 @@ import ./game { Game, Refusal }
 import ./gossip
 import ./kitchenware { Lid, Pair }
 
+const screen_width = 80
+
 pub fn board(game: Game) -> Text {
   cupboard = game.puzzle.cupboard
   [
@@ -142,12 +144,27 @@ pub fn circle_list(game: Game) -> Text {
 
     lines.push("  {at + 1}. The {side} move up:")
     exchanges = circle.map(pair => "{pair.lid.name} to {pair.container.name}")
-    lines.push("     {exchanges.join(", ")}")
+    lines.append(wrapped_list("     ", exchanges))
     for effect in effects(game, circle) { lines.push("     {effect}") }
   }
 
   lines.push(`Take one by its number, as in "circle 1".`)
   lines.join("\n")
+}
+
+// Separates the items with commas, and breaks each line after the last comma that fits.
+fn wrapped_list(indent: Str, items: [Text]) -> List<Text> {
+  var lines = List<Text>()
+  for at, item in items {
+    piece = if at + 1 < items.size { "{item}," } else { item }
+    if edit lines.last() is some(line) and line.size + 1 + piece.size <= screen_width {
+      line.add(" {piece}")
+    } else {
+      lines.push("{indent}{piece}")
+    }
+  }
+
+  lines
 }
 
 // A line for each demand that the circle would newly meet or newly break.

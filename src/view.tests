@@ -88,7 +88,7 @@ test "the list gives what each circle would newly meet or break, in the cook's o
   ]
 }
 
-test "a circle stays on one line, even the rare one that's wider than 80 columns" {
+test "no list passes 80 columns, even in the rare cupboard that has a wider circle" {
   puzzle = Puzzle.deal(:grandmother, 2152)
   widths = puzzle.peaces.flat_map(peace => {
     var game = Game(puzzle)
@@ -96,7 +96,16 @@ test "a circle stays on one line, even the rare one that's wider than 80 columns
     circle_list(game).lines().map(line => Int(line.size))
   })
 
-  expect widths.max() == 83
+  expect widths.all(width => width <= 80)
+}
+
+test "a line may fill 80 columns, counting its indent and any comma at its end" {
+  long = "x".repeat(74)
+  expect wrapped_list("  ", [long, "ab"]) == ["  {long}, ab"]
+  expect wrapped_list("  ", [long, "abc"]) == ["  {long},", "  abc"]
+  expect wrapped_list("  ", [long, "a", "b"]) == ["  {long}, a,", "  b"]
+  expect wrapped_list("  ", [long, "ab", "c"]) == ["  {long},", "  ab, c"]
+  expect wrapped_list("  ", [long, long, "a", "b"]) == ["  {long},", "  {long}, a,", "  b"]
 }
 
 expect demand_text(:apart(Pair { lid: :cork, container: :jam }))
