@@ -66,6 +66,14 @@ pub fn Arrangement.lift(edit self, lid: Lid) {
   @pairs.retain(pair => pair.lid != lid)
 }
 
+pub fn Arrangement.lift_all_but(edit self, kept: Set<Lid>) {
+  claim every pair: Pair {
+    @pairs.has(pair) == ((old @pairs).has(pair) and kept.has(pair.lid))
+  }
+
+  @pairs.retain(pair => kept.has(pair.lid))
+}
+
 pub spec fn has_no_rival(pair: Pair, others: [Pair]) -> Bool {
   every other in others {
     (other.lid == pair.lid) == (other.container == pair.container)

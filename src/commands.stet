@@ -7,6 +7,8 @@ pub type Command =
   | put(List<Pair>)
   | exchange(List<Lid>)
   | lift(Lid)
+  | tape(Lid)
+  | peel(Lid)
   | clear
   | propose(Side)
   | circles
@@ -24,6 +26,8 @@ pub table Mistake | message: Str {
   not_understood  | `Name a lid and a container, as in "amber soup", or type "help".`
   bad_swap        | `Name two or more lids, as in "swap amber cork".`
   bad_lift        | `Name one lid, as in "lift amber".`
+  bad_tape        | `Name one lid, as in "tape amber".`
+  bad_peel        | `Name one lid, as in "peel amber".`
   bad_level       | `The levels go from 1 to 6, as in "new 3".`
   bad_side        | `Type "propose lids" or "propose containers".`
   bad_circle      | `Name a circle by its number. Type "circles" to list them.`
@@ -39,7 +43,8 @@ pub const help = """
     a s, c j       the same, by first letters, and several at once
     swap a c f     each lid takes the next one's container, in a circle
     lift amber     take a lid off
-    clear          take all the lids off
+    tape amber     keep a lid where it is, until you "peel amber"
+    clear          take all the lids off, unless they're taped
     propose lids   make the peace that's best for the lids, or for the containers
     circles        list the circles of exchanges that keep the peace
     circle 2       take one of them
@@ -73,6 +78,8 @@ pub fn parse(line: Str) -> Command {
     ["circle", number] => :circle(circle_number(number))
     ["circle", ..] => fail Mistake.bad_circle
     ["lift", ..] => :lift(parse_lid(words[1..]) else fail Mistake.bad_lift)
+    ["tape", ..] => :tape(parse_lid(words[1..]) else fail Mistake.bad_tape)
+    ["peel", ..] => :peel(parse_lid(words[1..]) else fail Mistake.bad_peel)
     ["swap", ..] => :exchange(parse_circle(words[1..]) else fail Mistake.bad_swap)
     else => :put(parse_pairs(words) else fail Mistake.not_understood)
   }

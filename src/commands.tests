@@ -17,6 +17,7 @@ test "no name or abbreviation is mistaken for a command or a filler" (pair: Pair
 expect parse("a s,c j") == :put(pairs([(:amber, :soup), (:cork, :jam)]))
 expect parse("swap a, cork and f") == :exchange([:amber, :cork, :foil])
 expect parse("lift the hinged lid") == :lift(:hinged)
+expect parse("Tape the hinged lid") == :tape(:hinged) and parse("peel, h") == :peel(:hinged)
 expect parse("new") == :deal(none) and parse("new 3") == :deal(:office)
 expect parse("") == :look
 
@@ -34,6 +35,8 @@ test "each mistake gets its own advice" {
 
   for line in ["swap", "swap a", "swap a soup"] { expect parse(line) fails :bad_swap }
   for line in ["lift", "lift soup", "lift a c"] { expect parse(line) fails :bad_lift }
+  for line in ["tape", "tape soup", "tape a c", "tape a s"] { expect parse(line) fails :bad_tape }
+  for line in ["peel", "peel soup", "peel a c"] { expect parse(line) fails :bad_peel }
   for line in ["new 0", "new 7", "new x", "new level 3", "new 99999999999999999999"] {
     expect parse(line) fails :bad_level
   }
@@ -48,7 +51,7 @@ test "each mistake gets its own advice" {
 }
 
 const vocabulary = """
-  look clear undo hint follow next new help ? quit q exit lift swap propose circles circle 3
+  look clear undo hint follow next new help ? quit q exit lift tape peel swap propose circles circle 3
   put the lid on and jar tub
   amber cork jam soup
   """
@@ -70,6 +73,8 @@ fn asks_for(line: Str, command: Command) -> Bool {
       names_just(words, joined.map(pair => pair.lid), joined.map(pair => pair.container))
     :exchange(lids) => words[0] == "swap" and names_just(words[1..], lids, [])
     :lift(lid) => words[0] == "lift" and names_just(words[1..], [lid], [])
+    :tape(lid) => words[0] == "tape" and names_just(words[1..], [lid], [])
+    :peel(lid) => words[0] == "peel" and names_just(words[1..], [lid], [])
     :clear => words is ["clear"]
     :propose(side) => words is ["propose", start] and side.name.starts_with(start)
     :circles => words is ["circles"]

@@ -1,4 +1,4 @@
-// One puzzle in play: the player's moves, and the hints that they've seen.
+// One puzzle in play: the player's moves and tape, and the hints that they've seen.
 part moves
 
 import ./arrangement { Arrangement, exchanged, following }
@@ -17,6 +17,7 @@ pub type Refusal =
   | misfit(Pair)
   | loose_lid(Lid)
   | repeated_lid(Lid)
+  | taped_lid(Lid)
   | nothing_to_undo
   | no_hint_to_follow
   | no_peace
@@ -30,6 +31,7 @@ pub type Game {
   pub readonly puzzle: Puzzle,
   pub readonly present: Arrangement = Arrangement(),
   pub readonly past: List<Arrangement> = [],
+  pub readonly taped: Set<Lid> = Set(),
   pub readonly hint: Hint? = none,  // shown since the last move
   pub readonly hints_taken: Int = 0,
   pub readonly moves_made: Int = 0,
@@ -37,6 +39,14 @@ pub type Game {
   // A lid only ever sits on a container that it fits.
   claim all_fit(@puzzle.cupboard, @present)
   claim every earlier in @past { all_fit(@puzzle.cupboard, earlier) }
+  // Only a lid that's on a container is ever taped.
+  claim every lid in @taped { @present.container_of(lid) is not none }
+  // A lid never leaves its container while it's taped.
+  claim every method {
+    every lid in old @taped {
+      @present.container_of(lid) == (old @present).container_of(lid)
+    }
+  }
   // A hint is never left over from another arrangement.
   claim if @hint is some(shown) {
     shown.suits(@puzzle, @present) and shown.helps(@puzzle, @present)
@@ -108,15 +118,34 @@ pub fn Game.lift(edit self, lid: Lid) {
   @move_to(next)
 }
 
-pub fn Game.clear(edit self) {
-  claim @has_cleared(old self)
+pub fn Game.tape(edit self, lid: Lid) {
+  claim succeeds == (old self).is_on_something(lid)
+  claim if succeeds { @has_taped(old self, lid) } else { identical(self, old self) }
 
-  @move_to(Arrangement())
+  _ = @pair_of(lid)
+  @taped.add(lid)
+}
+
+pub fn Game.peel(edit self, lid: Lid) {
+  claim succeeds == (old self).is_on_something(lid)
+  claim if succeeds { @has_peeled(old self, lid) } else { identical(self, old self) }
+
+  _ = @pair_of(lid)
+  @taped.swap_remove(lid)
+}
+
+pub fn Game.clear(edit self) {
+  claim succeeds and @has_cleared(old self)
+
+  var next = copy @present
+  next.lift_all_but(@taped)
+  @move_to(next)
 }
 
 pub fn Game.propose(edit self, side: Side) {
-  claim @has_proposed(old self, side)
-  claim can_steer(@puzzle.cupboard, old @present, @present)
+  claim succeeds == (old self).can_propose(side)
+  claim if succeeds { @has_proposed(old self, side) } else { identical(self, old self) }
+  claim if succeeds { can_steer(@puzzle.cupboard, old @present, @present) }
 
   @move_to(side.best_peace(@puzzle.cupboard, @puzzle.peaces))
 }
@@ -152,10 +181,11 @@ pub fn Game.take_circle(edit self, asked: Int?) {
 }
 
 pub fn Game.undo(edit self) {
-  claim fails == (old @past).is_empty()
+  claim succeeds == (old self).can_undo()
   claim if succeeds { @has_undone(old self) } else { identical(self, old self) }
 
-  @present = @past.pop() else fail Refusal.nothing_to_undo
+  @check_tape(@past.last() else fail Refusal.nothing_to_undo)
+  @present = @past.remove(@past.size - 1)
   @hint = none
 }
 
@@ -185,10 +215,26 @@ fn Game.pair_of(self, lid: Lid) -> Pair {
   Pair { lid, container: @present.container_of(lid) else fail Refusal.loose_lid(lid) }
 }
 
+// Returns the alphabetically first taped lid that `next` doesn't leave on its container.
+fn Game.tape_in_the_way(self, next: Arrangement) -> Lid? {
+  claim (result is none) == @tape_allows(next)
+
+  Lid.all.first_where(
+    lid => @taped.has(lid) and next.container_of(lid) != @present.container_of(lid)
+  )
+}
+
+fn Game.check_tape(self, next: Arrangement) {
+  if @tape_in_the_way(next) is some(lid) { fail Refusal.taped_lid(lid) }
+}
+
 fn Game.move_to(edit self, take next: Arrangement) {
   proved require all_fit(@puzzle.cupboard, next)
-  claim @present == old next and @is_one_move_from(old self)
+  claim succeeds == (old self).tape_allows(old next)
+  claim if succeeds { @present == old next and @is_one_move_from(old self) }
+  claim if fails { identical(self, old self) }
 
+  @check_tape(next)
   if next == @present { return }
   @past.push(replace(edit @present, next))
   @hint = none

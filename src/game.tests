@@ -94,3 +94,46 @@ test "each new hint counts, and undo doesn't give one back" {
   game.ask_for_hint()
   expect game.hints_taken == 3
 }
+
+test "no move takes a taped lid off its container, until it's peeled" {
+  var game = peaceful_game()
+  game.ask_for_hint()
+  game.tape(:foil)
+  game.tape(:bamboo)
+  expect game.put(pairs([(:foil, :jam)])) fails :taped_lid(:foil)
+  expect game.put(pairs([(:amber, :pie)])) fails :taped_lid(:foil)
+  expect game.lift(:foil) fails :taped_lid(:foil)
+  expect game.exchange([:foil, :bamboo]) fails :taped_lid(:bamboo)
+  expect game.propose(:containers) fails :taped_lid(:bamboo)
+  expect game.take_circle(1) fails :taped_lid(:bamboo)
+  expect game.follow_hint() fails :taped_lid(:bamboo)
+  expect game.undo() fails :taped_lid(:bamboo)
+  expect game.present == best_for_lids() and game.past.size == 1 and game.moves_made == 1
+
+  game.peel(:bamboo)
+  game.peel(:foil)
+  game.follow_hint()
+  expect game.is_won() and game.past.size == 2 and game.moves_made == 2
+}
+
+test "clear leaves the taped lids, and undo leaves the tape" {
+  var game = peaceful_game()
+  game.tape(:amber)
+  game.tape(:foil)
+  game.clear()
+  expect game.present == arranged([(:amber, :jam), (:foil, :pie)])
+  game.peel(:amber)
+  game.undo()
+  expect game.present == best_for_lids() and game.taped.keys() == [:foil]
+}
+
+test "the other refusals come before the tape's" {
+  var game = peaceful_game()
+  game.tape(:amber)
+  expect game.take_circle(2) fails :no_such_circle
+  expect game.exchange([:amber, :bamboo, :amber]) fails :repeated_lid(:amber)
+  expect game.put(pairs([(:amber, :soup), (:foil, :tea)])) fails :no_such_container(:tea)
+  game.lift(:foil)
+  expect game.exchange([:amber, :foil]) fails :loose_lid(:foil)
+  expect game.take_circle(1) fails :no_peace
+}

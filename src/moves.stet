@@ -4,6 +4,7 @@ part of game
 pub spec fn Game.is_fresh(self) -> Bool {
   @present.pairs.is_empty()
     and @past.is_empty()
+    and @taped.is_empty()
     and @hint is none
     and @hints_taken == 0
     and @moves_made == 0
@@ -14,13 +15,23 @@ spec fn Game.is_one_move_from(self, before: Game) -> Bool {
   if @present == before.present { return identical(self, before) }
   identical(@puzzle, before.puzzle)
     and identical(@past, before.past + [before.present])
+    and identical(@taped, before.taped)
     and @hint is none
     and @hints_taken == before.hints_taken
     and @moves_made == before.moves_made + 1
 }
 
+spec fn Game.tape_allows(self, next: Arrangement) -> Bool {
+  every pair in @present.pairs { not @taped.has(pair.lid) or next.pairs.has(pair) }
+}
+
+// Several pairs are judged by where they end up.
+spec fn Game.tape_allows_joining(self, joined: [Pair]) -> Bool {
+  every pair in @present.pairs { not @taped.has(pair.lid) or @present.has_after(joined, pair) }
+}
+
 pub spec fn Game.can_put(self, pairs: [Pair]) -> Bool {
-  every pair in pairs { @puzzle.cupboard.fits(pair) }
+  @tape_allows_joining(pairs) and every pair in pairs { @puzzle.cupboard.fits(pair) }
 }
 
 pub spec fn Game.has_put(self, before: Game, pairs: [Pair]) -> Bool {
@@ -30,6 +41,7 @@ pub spec fn Game.has_put(self, before: Game, pairs: [Pair]) -> Bool {
 pub spec fn Game.can_exchange(self, lids: [Lid]) -> Bool {
   every at in 0..lids.size {
     not lids[..at].has(lids[at])
+      and (lids.size == 1 or not @taped.has(lids[at]))
       and @present.container_of(lids[following(at, lids.size)]) is some(container)
       and @puzzle.cupboard.fits(Pair { lid: lids[at], container })
   }
@@ -45,9 +57,11 @@ pub spec fn Game.has_exchanged(self, before: Game, lids: [Lid]) -> Bool {
     }
 }
 
-pub spec fn Game.can_lift(self, lid: Lid) -> Bool {
+pub spec fn Game.is_on_something(self, lid: Lid) -> Bool {
   any pair in @present.pairs { pair.lid == lid }
 }
+
+pub spec fn Game.can_lift(self, lid: Lid) -> Bool { @is_on_something(lid) and not @taped.has(lid) }
 
 pub spec fn Game.has_lifted(self, before: Game, lid: Lid) -> Bool {
   @is_one_move_from(before) and every pair: Pair {
@@ -55,8 +69,36 @@ pub spec fn Game.has_lifted(self, before: Game, lid: Lid) -> Bool {
   }
 }
 
+// Tape is all that changes, so it's neither a move nor a step for `undo`.
+pub spec fn Game.has_taped(self, before: Game, lid: Lid) -> Bool {
+  @differs_only_in_tape(before) and every other: Lid {
+    @taped.has(other) == (before.taped.has(other) or other == lid)
+  }
+}
+
+pub spec fn Game.has_peeled(self, before: Game, lid: Lid) -> Bool {
+  @differs_only_in_tape(before) and every other: Lid {
+    @taped.has(other) == (before.taped.has(other) and other != lid)
+  }
+}
+
+spec fn Game.differs_only_in_tape(self, before: Game) -> Bool {
+  identical((@puzzle, @present, @past), (before.puzzle, before.present, before.past))
+    and identical(@hint, before.hint)
+    and @hints_taken == before.hints_taken
+    and @moves_made == before.moves_made
+}
+
 pub spec fn Game.has_cleared(self, before: Game) -> Bool {
-  @is_one_move_from(before) and @present.pairs.is_empty()
+  @is_one_move_from(before) and every pair: Pair {
+    @present.pairs.has(pair) == (before.present.pairs.has(pair) and before.taped.has(pair.lid))
+  }
+}
+
+pub spec fn Game.can_propose(self, side: Side) -> Bool {
+  every best: Arrangement {
+    not side.likes_best(@puzzle.cupboard, best) or @tape_allows(best)
+  }
 }
 
 pub spec fn Game.has_proposed(self, before: Game, side: Side) -> Bool {
@@ -64,7 +106,10 @@ pub spec fn Game.has_proposed(self, before: Game, side: Side) -> Bool {
 }
 
 pub spec fn Game.can_take_circle(self, asked: Int?) -> Bool {
-  @circles() returns listed and asked is some(number) and 1 <= number <= listed.size
+  @circles() returns listed
+    and asked is some(number)
+    and 1 <= number <= listed.size
+    and @tape_allows_joining(listed[number - 1])
 }
 
 pub spec fn Game.has_taken_circle(self, before: Game, asked: Int?) -> Bool {
@@ -75,9 +120,12 @@ pub spec fn Game.has_taken_circle(self, before: Game, asked: Int?) -> Bool {
     and @puzzle.cupboard.is_stable(@present)
 }
 
+pub spec fn Game.can_undo(self) -> Bool { @past.last() is some(earlier) and @tape_allows(earlier) }
+
 pub spec fn Game.has_undone(self, before: Game) -> Bool {
   identical(@puzzle, before.puzzle)
     and identical(@past + [@present], before.past)
+    and identical(@taped, before.taped)
     and @hint is none
     and @hints_taken == before.hints_taken
     and @moves_made == before.moves_made
@@ -86,6 +134,7 @@ pub spec fn Game.has_undone(self, before: Game) -> Bool {
 // A hint moves nothing, and counts only if it's new.
 pub spec fn Game.has_hinted(self, before: Game) -> Bool {
   identical((@puzzle, @present, @past), (before.puzzle, before.present, before.past))
+    and identical(@taped, before.taped)
     and (@hint is none) == is_solution(@puzzle.cupboard, @puzzle.demands, @present)
     and @hints_taken == before.hints_taken + Int(before.hint is none and @hint is not none)
     and @moves_made == before.moves_made

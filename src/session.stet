@@ -20,11 +20,13 @@ spec fn Session.allows(self, command: Command) -> Bool {
     :put(pairs) => @game.can_put(pairs)
     :exchange(lids) => @game.can_exchange(lids)
     :lift(lid) => @game.can_lift(lid)
+    :tape(lid) | :peel(lid) => @game.is_on_something(lid)
+    :propose(side) => @game.can_propose(side)
     :circles => @game.puzzle.cupboard.is_stable(@game.present)
     :circle(number) => @game.can_take_circle(number)
-    :undo => not @game.past.is_empty()
+    :undo => @game.can_undo()
     :follow => @game.hint is not none
-    :clear | :propose(_) | :hint | :look | :deal(_) | :next_level | :help | :quit => true
+    :clear | :hint | :look | :deal(_) | :next_level | :help | :quit => true
   }
 }
 
@@ -44,6 +46,8 @@ spec fn Session.has_obeyed(self, before: Session, command: Command) -> Bool {
     :put(pairs) => @game.has_put(before.game, pairs)
     :exchange(lids) => @game.has_exchanged(before.game, lids)
     :lift(lid) => @game.has_lifted(before.game, lid)
+    :tape(lid) => @game.has_taped(before.game, lid)
+    :peel(lid) => @game.has_peeled(before.game, lid)
     :clear => @game.has_cleared(before.game)
     :propose(side) => @game.has_proposed(before.game, side)
     :circle(number) => @game.has_taken_circle(before.game, number)
@@ -79,6 +83,8 @@ fn Session.obey(edit self, command: Command) -> Text {
     :put(pairs) => @game.put(pairs)
     :exchange(lids) => @game.exchange(lids)
     :lift(lid) => @game.lift(lid)
+    :tape(lid) => @game.tape(lid)
+    :peel(lid) => @game.peel(lid)
     :clear => @game.clear()
     :propose(side) => @game.propose(side)
     :circles => return view.circle_list(@game)

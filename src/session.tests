@@ -44,11 +44,11 @@ test "a refusal gives its own reason, and names what was typed" {
   var session = Session(:student, 1)
   expect session.answer("follow") == `Ask for a "hint" first.`
   _ = session.answer("b s, e r")
-  for line in ["amber soup", "lift amber", "swap bamboo amber"] {
+  for line in ["amber soup", "lift amber", "tape amber", "peel amber", "swap bamboo amber"] {
     expect session.answer(line) == "There's no amber lid in this cupboard."
   }
 
-  for line in ["lift iron", "swap bamboo iron"] {
+  for line in ["lift iron", "tape iron", "peel iron", "swap bamboo iron"] {
     expect session.answer(line) == "The iron lid isn't on anything."
   }
 
@@ -79,4 +79,15 @@ test "a win says where to go from there" {
   game.follow_hints_to_the_end(edit session.game)
   expect session.answer("look").ends_with(advice)
   expect session.answer("quit") == "You close the cupboard. Not a rattle."
+}
+
+test "all nine lids can be taped, and a deal starts with none" {
+  var session = Session(:grandmother, 1)
+  _ = session.answer("propose lids")
+  for lid in "i a h b g c f d e".words() { _ = session.answer("tape {lid}") }
+  expect session.answer("clear").contains(
+    "\nTAPED DOWN: amber, bamboo, cork, dented, elastic, foil, glass, hinged, iron\nTHE COOK"
+  )
+
+  expect session.answer(each("new", "next", "new 6")) == Session(:grandmother, 2).screen()
 }

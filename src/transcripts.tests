@@ -27,7 +27,8 @@ test "the help explains par and each command" {
       a s, c j       the same, by first letters, and several at once
       swap a c f     each lid takes the next one's container, in a circle
       lift amber     take a lid off
-      clear          take all the lids off
+      tape amber     keep a lid where it is, until you "peel amber"
+      clear          take all the lids off, unless they're taped
       propose lids   make the peace that's best for the lids, or for the containers
       circles        list the circles of exchanges that keep the peace
       circle 2       take one of them

@@ -13,15 +13,16 @@ const screen_width = 80
 
 pub fn board(game: Game) -> Text {
   cupboard = game.puzzle.cupboard
-  [
+  var parts: List<Text> = [
     "LIDS, and the containers that they fit, favorite first",
     lid_table(cupboard, game.present),
     "CONTAINERS, and the lids that fit them, favorite first",
     container_table(cupboard, game.present),
-    "THE COOK DEMANDS",
-    checklist(game),
-    verdict(game),
-  ].join("\n")
+  ]
+  taped = game.taped.map(lid => lid.name).sorted()
+  if not taped.is_empty() { parts.push("TAPED DOWN: {taped.join(", ")}") }
+  parts.append(["THE COOK DEMANDS", checklist(game), verdict(game)])
+  parts.join("\n")
 }
 
 fn indented_table(rows: [List<Text>]) -> Text {
@@ -223,6 +224,7 @@ pub fn refusal_text(refusal: Refusal) -> Text {
       "The {pair.lid.name} lid doesn't fit the {pair.container.title}, however hard you press."
     :loose_lid(lid) => "The {lid.name} lid isn't on anything."
     :repeated_lid(lid) => "The {lid.name} lid can only be in a circle once."
+    :taped_lid(lid) => "The {lid.name} lid is taped down."
     :nothing_to_undo => "There's nothing to undo."
     :no_hint_to_follow => "Ask for a \"hint\" first."
     :no_peace => `Make peace first, by hand or by "propose lids".`
