@@ -193,21 +193,32 @@ pub fn Game.undo(edit self) {
 pub fn Game.ask_for_hint(edit self) {
   claim @has_hinted(old self)
 
-  if @hint is not none { return }
-  @hint = next_hint(@puzzle, @present)
-  if @hint is not none {
+  step = next_hint(@puzzle, @present) else return
+  hint = if @tape_in_the_way(@present.after(step.pairs())) is some(lid) {
+    Hint.peel(lid)
+  } else {
+    step
+  }
+
+  if @hint is none {
     @hints_taken = @hints_taken.checked_add(1) else too_many_hints()
   }
+
+  @hint = hint
 }
 
 fn too_many_hints() -> never { panic("nobody takes 2^63 hints") }
 
 pub fn Game.follow_hint(edit self) {
-  claim succeeds == (old @hint is not none)
+  claim succeeds == (old self).can_follow()
   claim if succeeds { @has_followed(old self) } else { identical(self, old self) }
 
   hint = @hint else fail Refusal.no_hint_to_follow
-  @put(hint.pairs())
+  match hint {
+    :nudge(_) | :circle(_) => @put(hint.pairs())
+    :peel(lid) if @taped.has(lid) => @peel(lid)
+    :peel(_) => fail Refusal.no_hint_to_follow  // It's been done already.
+  }
 }
 
 fn Game.pair_of(self, lid: Lid) -> Pair {
@@ -243,8 +254,8 @@ fn Game.move_to(edit self, take next: Arrangement) {
 
 fn too_many_moves() -> never { panic("nobody makes 2^63 moves") }
 
-// A player who keeps following the hints wins, from any point in any game. The program never calls
-// this: it's here for its claims.
+// A player who keeps following the hints wins, from any point in any game, whatever is taped. The
+// program never calls this: it's here for its claims.
 pub fn follow_hints_to_the_end(edit game: Game) {
   claim terminates
   claim never panics except [too_many_hints, too_many_moves]
@@ -256,6 +267,7 @@ pub fn follow_hints_to_the_end(edit game: Game) {
     decreases (
       if is_peaceful { 0 } else { 1 + hints.pairs_to_peace(game.puzzle, game.present) },
       hints.places_to_win(game.puzzle, game.present),
+      game.taped.size,
     )
 
     game.ask_for_hint()

@@ -137,3 +137,36 @@ test "the other refusals come before the tape's" {
   expect game.exchange([:amber, :foil]) fails :loose_lid(:foil)
   expect game.take_circle(1) fails :no_peace
 }
+
+test "hints peel just the tape that's in their way, and that's all one hint" {
+  var game = Game(soup_puzzle())
+  game.put(pairs([(:amber, :pie), (:foil, :soup)]))
+  game.tape(:foil)
+  game.tape(:amber)
+  game.ask_for_hint()
+  game.follow_hint()
+  expect game.present == fixtures.best_for_containers() and game.taped.size == 2
+
+  for lid in [Lid.amber, Lid.foil] {
+    game.ask_for_hint()
+    expect game.hint == :peel(lid) and game.taped.has(lid)
+    game.follow_hint()
+    expect game.present == fixtures.best_for_containers() and not game.taped.has(lid)
+    expect game.follow_hint() fails :no_hint_to_follow
+  }
+
+  game.ask_for_hint()
+  game.follow_hint()
+  expect game.is_won() and game.hints_taken == 2 and game.moves_made == 3
+}
+
+test "hints win from a muddle, whatever is taped" (tried: List<(Pair, Bool)>) {
+  var game = Game(Puzzle.deal(:office, 1))
+  for (pair, is_taped) in tried {
+    game.put([pair]) catch _ { continue }
+    if is_taped { game.tape(pair.lid) }
+  }
+
+  follow_hints_to_the_end(edit game)
+  expect game.is_won()
+}

@@ -9,6 +9,7 @@ pub spec fn Hint.suits(self, puzzle: Puzzle, present: Arrangement) -> Bool {
       not cupboard.is_stable(present) and cupboard.fits(pair) and not present.pairs.has(pair)
     :circle(pairs) => is_open(cupboard, present, pairs)
       and every pair in pairs { cupboard.fits(pair) }
+    :peel(lid) => present.container_of(lid) is not none
   }
 }
 
@@ -86,9 +87,11 @@ spec fn circle_helps(puzzle: Puzzle, present: Arrangement, circle: [Pair]) -> Bo
 }
 
 // Following a nudge gets nearer to peace. Following a circle keeps it, and gets nearer to a win.
+// Peeling moves nothing, and leaves less tape.
 pub spec fn Hint.helps(self, puzzle: Puzzle, present: Arrangement) -> Bool {
   match self {
     :nudge(pair) => nudge_helps(puzzle, present, pair)
     :circle(pairs) => circle_helps(puzzle, present, pairs)
+    :peel(_) => true
   }
 }

@@ -17,19 +17,23 @@ import ./sides {
 pub type Hint =
   | nudge(Pair)         // a step toward peace
   | circle(List<Pair>)  // the new pairs, in which each lid has taken the next one's container
+  | peel(Lid)           // Its tape is in the way of the next nudge or circle.
 
 pub fn Hint.pairs(self) -> List<Pair> {
   match self {
     :nudge(pair) => [pair]
     :circle(pairs) => pairs
+    :peel(_) => []
   }
 }
 
+// Chooses a nudge or a circle, as if there were no tape.
 pub fn next_hint(puzzle: Puzzle, present: Arrangement) -> Hint? {
   proved require every held in present.pairs { puzzle.cupboard.fits(held) }
   claim never panics
   claim (result is none) == is_solution(puzzle.cupboard, puzzle.demands, present)
   claim if result is some(hint) { hint.suits(puzzle, present) and hint.helps(puzzle, present) }
+  claim result is not some(:peel(_))
   claim terminates
 
   // A circle leads from one peaceful arrangement to another.

@@ -131,19 +131,30 @@ pub spec fn Game.has_undone(self, before: Game) -> Bool {
     and @moves_made == before.moves_made
 }
 
-// A hint moves nothing, and counts only if it's new.
+// A hint moves nothing, can be followed, and counts only if it's the first since the last move.
 pub spec fn Game.has_hinted(self, before: Game) -> Bool {
   identical((@puzzle, @present, @past), (before.puzzle, before.present, before.past))
     and identical(@taped, before.taped)
     and (@hint is none) == is_solution(@puzzle.cupboard, @puzzle.demands, @present)
+    and (@hint is none or @can_follow())
     and @hints_taken == before.hints_taken + Int(before.hint is none and @hint is not none)
     and @moves_made == before.moves_made
+}
+
+pub spec fn Game.can_follow(self) -> Bool {
+  match @hint {
+    some(:nudge(pair)) => @tape_allows_joining([pair])
+    some(:circle(pairs)) => @tape_allows_joining(pairs)
+    some(:peel(lid)) => @taped.has(lid)
+    none => false
+  }
 }
 
 pub spec fn Game.has_followed(self, before: Game) -> Bool {
   match before.hint {
     some(:nudge(pair)) => @has_put(before, [pair])
     some(:circle(pairs)) => @has_put(before, pairs)
+    some(:peel(lid)) => @has_peeled(before, lid)
     none => false
   }
 }

@@ -25,7 +25,7 @@ spec fn Session.allows(self, command: Command) -> Bool {
     :circles => @game.puzzle.cupboard.is_stable(@game.present)
     :circle(number) => @game.can_take_circle(number)
     :undo => @game.can_undo()
-    :follow => @game.hint is not none
+    :follow => @game.can_follow()
     :clear | :hint | :look | :deal(_) | :next_level | :help | :quit => true
   }
 }

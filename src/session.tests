@@ -91,3 +91,19 @@ test "all nine lids can be taped, and a deal starts with none" {
 
   expect session.answer(each("new", "next", "new 6")) == Session(:grandmother, 2).screen()
 }
+
+test "follow peels a lid only after a hint has said to" {
+  var session = Session(:student, 1)
+  screen = session.answer("propose lids")
+  circle = session.answer("hint")
+  _ = session.answer("tape elastic")
+  expect session.answer("follow") == "The elastic lid is taped down."
+  expect session.answer("hint") == """
+    HINT: the next step would move the elastic lid, so peel its tape off first.
+    Type "follow", or "peel elastic".
+    """
+  expect session.answer(each("follow", "peel elastic")) == screen
+  expect session.answer("follow") == `Ask for a "hint" first.`
+  expect session.answer("hint") == circle
+  expect session.answer("follow").contains("YOU WIN, with 1 hint!")
+}

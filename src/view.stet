@@ -186,6 +186,10 @@ pub fn hint_text(game: Game) -> Text {
       Type "follow", or "{pair.lid.name} {pair.container.name}".
       """
     :circle(pairs) => circle_text(game, pairs)
+    :peel(lid) => """
+      HINT: the next step would move the {lid.name} lid, so peel its tape off first.
+      Type "follow", or "peel {lid.name}".
+      """
   }
 }
 
