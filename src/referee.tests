@@ -117,13 +117,23 @@ fn judge(screen: Str) {
 
 data Couple { lid: Text, container: Text }
 
-type Move = put(List<Couple>) | exchange(List<Text>) | lift(Text) | clear | undo | follow
+type Move =
+  | put(List<Couple>)
+  | exchange(List<Text>)
+  | lift(Text)
+  | tape(Text)
+  | peel(Text)
+  | clear
+  | undo
+  | follow
 
 fn Move.typed(self) -> Text {
   match self {
     :put(couples) => couples.map(couple => "{couple.lid} {couple.container}").join(", ")
     :exchange(lids) => "swap {lids.join(" ")}"
     :lift(lid) => "lift {lid}"
+    :tape(lid) => "tape {lid}"
+    :peel(lid) => "peel {lid}"
     :clear => "clear"
     :undo => "undo"
     :follow => "follow"
@@ -135,7 +145,9 @@ data Record {
   opening: Text,  // the first screen
   couples: Set<Couple> = Set(),
   past: List<Set<Couple>> = [],
-  advice: List<Couple>? = none,  // what a hint has said since the last move
+  taped: Set<Text> = Set(),
+  advice: List<Couple>? = none,  // what a hint has said to join since the last move
+  lid_to_peel: Text? = none,     // if the latest hint since then said to peel one
   hints: Int = 0,
   moves: Int = 0,
 }
@@ -148,7 +160,7 @@ fn Record.container_of(self, lid: Str) -> Text? {
   (try @couples.keys().first_where(couple => couple.lid == lid)).container
 }
 
-// Returns the couples after a move, or none if it should be refused.
+// Returns the couples after a move, or none if it should be refused even without tape.
 fn Record.outcome(self, move: Move) -> Set<Couple>? {
   match move {
     :put(joined) => {
@@ -178,10 +190,31 @@ fn Record.outcome(self, move: Move) -> Set<Couple>? {
       _ = try @container_of(lid)
       @couples.filter(couple => couple.lid != lid)
     }
-    :clear => Set<Couple>()
+    :tape(lid) | :peel(lid) => {
+      _ = try @container_of(lid)
+      @couples
+    }
+    :clear => @couples.filter(couple => @taped.has(couple.lid))
     :undo => @past.last()
-    :follow => @outcome(:put(try @advice))
+    :follow => @outcome(try @advised())
   }
+}
+
+fn Record.advised(self) -> Move? {
+  lid = @lid_to_peel else return :put(try @advice)
+  if @taped.has(lid) { :peel(lid) } else { none }
+}
+
+// The alphabetically first taped lid that would be off its container.
+fn Record.torn_lid(self, next: Set<Couple>) -> Text? {
+  @couples.difference(next).map(couple => couple.lid).filter(lid => @taped.has(lid)).min()
+}
+
+// The same game with all of its tape peeled, to see what the tape is holding back.
+fn Record.without_tape(self, session: Session) -> (Record, Session) {
+  var record = copy self, peeled = copy session
+  for lid in @taped { record.play(edit peeled, :peel(lid)) }
+  (record, peeled)
 }
 
 // The heading, the rankings and the demands, which no move may change.
@@ -202,6 +235,9 @@ fn Record.compare(self, screen: Str) {
   judge(screen)
   expect fixed_words(screen) == fixed_words(@opening)
   expect shown_couples(screen) == @couples
+  expect screen.count("TAPED") == Int(not @taped.is_empty())
+  expect @taped.is_empty()
+    or screen.contains("\nTAPED DOWN: {@taped.keys().sorted().join(", ")}\nTHE COOK")
   expect screen.lines()[0].ends_with(") == moves {@moves}, par {@par()}")
   if screen.contains("YOU WIN") {
     expect screen.contains("\nThat took {@moves} {if @moves == 1 { "move" } else { "moves" }}: ")
@@ -225,26 +261,44 @@ fn Record.play(edit self, edit session: Session, move: Move) {
   next = @outcome(move) else {
     judge(answer)
     expect answer.lines().size == 1
+    expect not answer.contains("taped")
     @compare(session.answer("look"))
     return
   }
 
-  if move is :undo {
-    _ = @past.pop()
-    @couples = next
-    @advice = none
-  } else {
-    @move_to(next)
+  if @is_stopped_by_tape(edit session, next, answer) { return }
+  match if move is :follow and @advised() is some(advised) { advised } else { move } {
+    :tape(lid) => @taped.add(lid)
+    :peel(lid) => @taped.swap_remove(lid)
+    :undo => {
+      _ = @past.pop()
+      @couples = next
+      @forget_hints()
+    }
+    else => @move_to(next)
   }
 
   @compare(answer)
+}
+
+// If tape should refuse a move to these couples, expects that it did.
+fn Record.is_stopped_by_tape(self, edit session: Session, next: Set<Couple>, answer: Str) -> Bool {
+  lid = @torn_lid(next) else return false
+  expect answer == "The {lid} lid is taped down."
+  @compare(session.answer("look"))
+  true
+}
+
+fn Record.forget_hints(edit self) {
+  @advice = none
+  @lid_to_peel = none
 }
 
 fn Record.move_to(edit self, next: Set<Couple>) {
   if next == @couples { return }
   @past.push(@couples)
   @couples = next
-  @advice = none
+  @forget_hints()
   @moves += 1
 }
 
@@ -322,14 +376,18 @@ fn Record.steer(edit self, edit session: Session, edit rng: Rng) {
   expect circles.is_empty() == session.answer("look").contains("ELOPING")
   at = rng.between(0, circles.size)
   var answer = session.answer("circle {at + 1}")
-  if circles.get(at) is some(circle) {
-    @move_to(@outcome(:put(circle)) else panic("the circle doesn't fit"))
+  next = if circles.get(at) is some(circle) {
+    @outcome(:put(circle)) else panic("the circle doesn't fit")
   } else {
     expect answer.starts_with(if circles.is_empty() { "Make peace" } else { "Name a circle" })
-    answer = session.answer(if rng.chance(0.5) { "propose lids" } else { "propose containers" })
-    @move_to(shown_couples(answer))
+    proposal = if rng.chance(0.5) { "propose lids" } else { "propose containers" }
+    var peeled = @without_tape(session).1
+    answer = session.answer(proposal)
+    shown_couples(peeled.answer(proposal))
   }
 
+  if @is_stopped_by_tape(edit session, next, answer) { return }
+  @move_to(next)
   @compare(answer)
   expect not answer.contains("ELOPING")
 }
@@ -342,6 +400,7 @@ fn Record.ask(edit self, edit session: Session) -> Move? {
   expect session.answer("look") == screen
   expect hint.starts_with("You've already won") == screen.contains("YOU WIN")
   if screen.contains("YOU WIN") { return none }
+  if hint.contains("peel") { return @read_peeling(session, hint) }
 
   var advice = List<Couple>(), move = Move.follow
   if screen.contains("PEACE") {
@@ -361,10 +420,31 @@ fn Record.ask(edit self, edit session: Session) -> Move? {
 
   // What it says to type does what it describes, and that's a real move.
   expect hint.ends_with("Type \"follow\", or \"{move.typed()}\".")
-  expect @outcome(move) is some(next) and next != @couples and @outcome(:put(advice)) == next
-  if @advice is some(earlier) { expect advice == earlier } else { @hints += 1 }
+  expect @outcome(move) is some(next)
+    and next != @couples
+    and @outcome(:put(advice)) == next
+    and @torn_lid(next) is none
+  if @advice is some(earlier) { expect advice == earlier }
+  @count_hint()
   @advice = advice
+  @lid_to_peel = none
   move
+}
+
+// A hint may only ask to peel the first lid that's in the way of the hint without tape.
+fn Record.read_peeling(edit self, session: Session, hint: Str) -> Move {
+  var (record, peeled) = @without_tape(session)
+  step = record.ask(edit peeled) else panic("peeling won the game")
+  next = @outcome(step) else panic("the hint doesn't fit")
+  lid = @torn_lid(next) else panic("no tape is in the way")
+  expect hint.contains(" the {lid} lid") and hint.ends_with("Type \"follow\", or \"peel {lid}\".")
+  @count_hint()
+  @lid_to_peel = lid
+  :peel(lid)
+}
+
+fn Record.count_hint(edit self) {
+  if @advice is none and @lid_to_peel is none { @hints += 1 }
 }
 
 // Takes each hint, by `follow` or by the move that it spells out, until the screen shows a win.
@@ -402,7 +482,7 @@ fn random_move(lids: [Row], edit rng: Rng) -> Move {
   }
 }
 
-fn play_at_random(level: Level, seed: Int) {
+fn play_at_random(level: Level, seed: Int, uses_tape: Bool = false) {
   var session = Session(level, seed), rng = random.new(seed)
   var record = Record { opening: session.answer("look") }
   lids = section(record.opening, "LIDS").map(read_row)
@@ -411,6 +491,11 @@ fn play_at_random(level: Level, seed: Int) {
       while rng.chance(0.15) { _ = record.ask(edit session) }
       if rng.chance(0.1) {
         judge(session.answer(if rng.chance(0.5) { "help" } else { "lift" }))
+      }
+
+      while uses_tape and rng.chance(0.3) {
+        lid = random_couple(lids, edit rng).lid
+        record.play(edit session, if rng.chance(0.5) { :tape(lid) } else { :peel(lid) })
       }
 
       while rng.chance(0.25) { record.steer(edit session, edit rng) }
@@ -432,6 +517,11 @@ test "every screen is right, through random play and then hints" {
 test "every screen is right, whatever the deal" (level: Level, seed: Int) {
   set_time_limit(120s)
   play_at_random(level, seed)
+}
+
+test "every screen is right with tape on, and the hints still win" {
+  set_time_limit(120s)
+  play_at_random(each(Level.all), each(0..10), uses_tape: true)
 }
 
 test "every screen is right in a cupboard whose circles are wrapped" {
