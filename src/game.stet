@@ -193,6 +193,12 @@ pub fn Game.undo(edit self) {
 pub fn Game.ask_for_hint(edit self) {
   claim @has_hinted(old self)
 
+  // The player is never told to peel tape that isn't in the way.
+  claim if @hint is some(:peel(lid)) {
+    next_hint(@puzzle, @present) is some(step)
+      and @present.after(step.pairs()).container_of(lid) != @present.container_of(lid)
+  }
+
   step = next_hint(@puzzle, @present) else return
   hint = if @tape_in_the_way(@present.after(step.pairs())) is some(lid) {
     Hint.peel(lid)

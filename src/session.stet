@@ -71,6 +71,11 @@ pub fn Session.answer(edit self, line: Str) -> Text {
 
   claim if commands.parse(line) fails { identical(self, old self) }
 
+  // Short of a new deal, no line at all moves a lid that was taped.
+  claim @seed != old @seed or every pair in (old @game).present.pairs {
+    not (old @game).taped.has(pair.lid) or @game.present.pairs.has(pair)
+  }
+
   command = commands.parse(line) catch mistake { return mistake.message }
   @obey(command) catch refusal { view.refusal_text(refusal) }
 }
