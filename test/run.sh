@@ -10,6 +10,12 @@ for level in 1 2 3 4 5 6; do
   grep -qF 'YOU WIN' out || { echo "level $level wasn't won"; exit 1; }
 done
 
+# So it does with all nine lids taped down in a peace that doesn't win.
+{ echo 'propose lids'; printf 'tape %s\n' a b c d e f g h i; cat in; } |
+  "$PROGRAM" --level 6 --seed 1 > out
+grep -qxF 'TAPED DOWN: amber, bamboo, cork, dented, elastic, foil, glass, hinged, iron' out
+grep -qF 'YOU WIN' out || { echo "tape stopped the hints"; exit 1; }
+
 # In a cupboard with 75 peaces, 2,000 circles are each one move, and each keeps the peace.
 { echo 'propose lids'; yes 'circle 1' | head -n 2000; } | "$PROGRAM" --level 6 --seed 1912 > out
 grep -qF 'moves 2001, par 4' out
