@@ -199,6 +199,7 @@ pub fn Game.ask_for_hint(edit self) {
       and @present.after(step.pairs()).container_of(lid) != @present.container_of(lid)
   }
 
+  if @taped.is_empty() and @hint is some(:nudge(_) | :circle(_)) { return }
   step = next_hint(@puzzle, @present) else return
   hint = if @tape_in_the_way(@present.after(step.pairs())) is some(lid) {
     Hint.peel(lid)
