@@ -40,23 +40,30 @@ Par is the fewest moves that win from the empty cupboard by `propose` and `circl
     The containers move up, the lids make do, and still nobody elopes.
     Type "follow", or "swap bamboo iron elastic".
 
+When you're sure of a lid, `tape bamboo` fixes it to its container until `peel bamboo`. Neither costs a move. `clear` leaves a taped lid on, and any other move or `undo` that would shift it is refused. If tape is in a hint's way, the hint says so, and `follow` then only peels it:
+
+    HINT: the next step would move the bamboo lid, so peel its tape off first.
+    Type "follow", or "peel bamboo".
+
 The other commands are `lift`, `clear`, `undo`, `look`, `next`, `new` and `quit`, and `help` explains them.
 
 ## How sure it is
 **Proved,** for every cupboard and arrangement:
 - Nothing has more than one partner.
-- A lid only ever sits on a container that it fits, and a pairing that fits is never refused.
+- A lid only ever sits on a container that it fits, and a pairing that fits is refused only if it would move a taped lid.
+- A lid never leaves its container while it's taped, and only a lid that's on a container is ever taped.
+- `tape` and `peel` work on any lid that's on a container, and change nothing but its tape. Otherwise tape comes off only by a deal, or by following a hint to peel it. `clear` takes off just the lids that aren't taped. Tape refuses any other move, or an `undo`, exactly when a taped lid would end up off its container.
 - A lid and a container are found to be eloping exactly when both strictly prefer each other to their present situation.
 - An arrangement is judged a win exactly when it's peaceful and meets all of the demands.
-- The move that was read is the move that's made, and a line that's refused changes nothing. `undo` takes back just the last move that changed something. Each new hint counts once, and so does each move that changes something. `undo` gives neither back, and a deal starts both at 0.
+- The move that was read is the move that's made, and a line that's refused changes nothing. `undo` takes back just the last move that changed something. The first hint since the lids last moved counts one, and so does each move that changes something. `undo` gives neither back, and a deal starts both at 0.
 - Only `quit` ends the sitting, and only `new` and `next` change the puzzle. They deal the level asked for with the next seed, and the game's level and seed are always those that deal its puzzle.
 - The search finds every peaceful arrangement, once each.
 - `propose` makes the peace in which everything on that side has the best partner that it has in any peace.
 - In any peace, `circles` finds every open circle once, beginning with its first lid, and nothing else. A circle is open if it leads to another peace, with no third between the two. A hint's circle is always among them.
-- `circle` takes the circle with that number, and is refused only if there's no peace or no such number. After a `propose` or a `circle` that isn't refused, nobody elopes.
+- `circle` takes the circle with that number, and is refused only if there's no peace, no such number or tape in the way. After a `propose` or a `circle` that isn't refused, nobody elopes.
 - Par can be made with `propose` and `circle` alone, and can't be beaten that way.
-- There's always a hint until you've won, and it can be followed. Before there's peace, it names a new pair that fits. After that, it's a circle of two or more lids that keeps the peace, and moves all of one side in it up their rankings and the other side down.
-- If you keep following the hints, you win, from any point in any game.
+- There's always a hint until you've won, and it can be followed when it's given. Before there's peace, it names a new pair that fits. After that, it's a circle of two or more lids that keeps the peace, and moves all of one side in it up their rankings and the other side down. If tape is in the way of that pair or circle, the hint is instead to peel a lid that it would move.
+- If you keep following the hints, you win, from any point in any game, whatever is taped.
 
 These proofs begin once a line has been read as a command, and stop before the answer is put into words. They suppose that memory doesn't run out, and that you take fewer than 2^63 hints and 2^63 moves.
 
@@ -68,7 +75,8 @@ These proofs begin once a line has been read as a command, and stop before the a
 
 **Only tested:**
 - Commands are read rightly, and the screen says what was found. A referee plays whole games, and judges them from the printed text and its own record of what it typed.
-- The order of the circles, which side is said to move up, the demands under each, and the number in a hint.
+- The order of the circles, which side is said to move up, the demands under each, the number in a hint, and wrapping a circle at 80 columns.
+- The line that lists the taped lids, that a refusal or a hint names the alphabetically first one in the way, and that other refusals come before the tape's.
 - No line crashes the game. That's proved only of finding a hint and following it.
 - Dealing ends, search for par included, with as many lids and containers as the level says.
 - A level and a seed always give the same cupboard.
