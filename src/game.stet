@@ -278,6 +278,19 @@ pub fn follow_hints_to_the_end(edit game: Game) {
     )
 
     game.ask_for_hint()
+    spec hinted = game
     game.follow_hint()
+    prove if hinted.hint is some(:nudge(_)) {
+      not is_peaceful
+        and hints.pairs_to_peace(game.puzzle, game.present)
+          < hints.pairs_to_peace(hinted.puzzle, hinted.present)
+    }
+
+    prove if hinted.hint is some(:circle(_)) {
+      is_peaceful
+        and game.puzzle.cupboard.is_stable(game.present)
+        and hints.places_to_win(game.puzzle, game.present)
+          < hints.places_to_win(hinted.puzzle, hinted.present)
+    }
   }
 }

@@ -77,9 +77,11 @@ pub spec fn Game.has_taped(self, before: Game, lid: Lid) -> Bool {
 }
 
 pub spec fn Game.has_peeled(self, before: Game, lid: Lid) -> Bool {
-  @differs_only_in_tape(before) and every other: Lid {
-    @taped.has(other) == (before.taped.has(other) and other != lid)
-  }
+  @differs_only_in_tape(before)
+    and @taped.size == before.taped.size - Int(before.taped.has(lid))
+    and every other: Lid {
+      @taped.has(other) == (before.taped.has(other) and other != lid)
+    }
 }
 
 spec fn Game.differs_only_in_tape(self, before: Game) -> Bool {
