@@ -280,12 +280,15 @@ pub fn follow_hints_to_the_end(edit game: Game) {
     game.ask_for_hint()
     spec hinted = game
     game.follow_hint()
+
+    // A nudge gets nearer to peace.
     prove if hinted.hint is some(:nudge(_)) {
       not is_peaceful
         and hints.pairs_to_peace(game.puzzle, game.present)
           < hints.pairs_to_peace(hinted.puzzle, hinted.present)
     }
 
+    // A circle keeps it, and gets nearer to a win. Any other hint only leaves less tape.
     prove if hinted.hint is some(:circle(_)) {
       is_peaceful
         and game.puzzle.cupboard.is_stable(game.present)

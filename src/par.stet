@@ -46,13 +46,20 @@ pub fn fewest_moves(cupboard: Cupboard, demands: [Demand], peaces: [Arrangement]
 
   var moves = 0, newest: List<Arrangement> = [Arrangement()], unreached = copy peaces
   while not newest.any(reached => wins(cupboard, demands, reached)) {
+    // No fewer moves can win.
     invariant moves >= 0 and not can_win_within(cupboard, demands, moves - 1)
+
+    // This many moves can reach each of the newest.
     invariant every reached in newest { is_within(cupboard, moves, reached) }
+
+    // Whatever takes just this many is among them.
     invariant has_the_farthest(cupboard, moves, newest)
     invariant has_all_beyond(cupboard, moves, unreached)
 
     proof no_win_yet(cupboard, demands, moves, newest)
     next = newest.flat_map(reached => destinations(cupboard, peaces, reached))
+
+    // Joining the lists loses no destination.
     prove every from in newest { has_all_from(cupboard, from, next) } by {
       holds_the_same_ones(cupboard, from, destinations(cupboard, peaces, from), next)
     }

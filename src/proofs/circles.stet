@@ -47,13 +47,11 @@ proof fn every_neighbor_is_listed(
 
   claim lists_every_neighbor(cupboard, from, neighbors)
 
-  prove search.has_no_repeats(neighbors)
   prove every other: Arrangement {
     if is_neighbor(cupboard, from, other) { neighbors.has(other) }
   } by {
     if peaces.first_where(peace => peace == other) is some(listed) {
       equal_neighbors(cupboard, from, other, from, listed)
-      prove any neighbor in neighbors { identical(neighbor, listed) }
     }
   }
 }

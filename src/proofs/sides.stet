@@ -101,9 +101,7 @@ pub proof fn losers_pair_with_winners(
   }
 
   // The same holds on the way back, so neither group is larger than the other.
-  prove every pair in won { side.is_among(lost, pair) } by {
-    partner_gains(side.other(), cupboard, to, from, pair)
-  }
+  prove every pair in won { side.is_among(lost, pair) }
 
   counts_members(side.other(), from, lost, won)
   counts_members(side, to, won, lost)
@@ -204,9 +202,7 @@ proof fn picks_never_clash(side: Side, cupboard: Cupboard, from: Arrangement, to
   }
 
   // And whoever is parted has picked another.
-  prove every pair in parted { side.is_among(joined, pair) } by {
-    partner_gains(side.other(), cupboard, from, to, pair)
-  }
+  prove every pair in parted { side.is_among(joined, pair) }
 
   regrouping_leaves_nobody_out(side, from, side.pick(cupboard, from, to), parted, joined)
 }
