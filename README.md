@@ -48,36 +48,52 @@ When you're sure of a lid, `tape bamboo` fixes it to its container until `peel b
 The other commands are `lift`, `clear`, `undo`, `look`, `next`, `new` and `quit`, and `help` explains them.
 
 ## How sure it is
-**Proved,** for every cupboard and arrangement:
-- Nothing has more than one partner.
-- A lid only ever sits on a container that it fits, and a pairing that fits is refused only if it would move a taped lid.
-- A lid never leaves its container while it's taped, and only a lid that's on a container is ever taped.
-- `tape` and `peel` work on any lid that's on a container, and change nothing but its tape. Otherwise tape comes off only by a deal, or by following a hint to peel it. `clear` takes off just the lids that aren't taped. Tape refuses any other move, or an `undo`, exactly when a taped lid would end up off its container.
-- A lid and a container are found to be eloping exactly when both strictly prefer each other to their present situation.
-- An arrangement is judged a win exactly when it's peaceful and meets all of the demands.
-- The move that was read is the move that's made, and a line that's refused changes nothing. `undo` takes back just the last move that changed something. The first hint since the lids last moved counts one, and so does each move that changes something. `undo` gives neither back, and a deal starts both at 0.
-- Only `quit` ends the sitting, and only `new` and `next` change the puzzle. They deal the level asked for with the next seed, and the game's level and seed are always those that deal its puzzle.
-- The search finds every peaceful arrangement, once each.
-- `propose` makes the peace in which everything on that side has the best partner that it has in any peace.
-- In any peace, `circles` finds every open circle once, beginning with its first lid, and nothing else. A circle is open if it leads to another peace, with no third between the two. A hint's circle is always among them.
-- `circle` takes the circle with that number, and is refused only if there's no peace, no such number or tape in the way. After a `propose` or a `circle` that isn't refused, nobody elopes.
-- Par can be made with `propose` and `circle` alone, and can't be beaten that way.
-- There's always a hint until you've won, and it can be followed when it's given. Before there's peace, it names a new pair that fits. After that, it's a circle of two or more lids that keeps the peace, and moves all of one side in it up their rankings and the other side down. If tape is in the way of that pair or circle, the hint is instead to peel a lid that it would move.
-- If you keep following the hints, you win, from any point in any game, whatever is taped.
+A peace is an arrangement in which nobody would elope.
 
-These proofs begin once a line has been read as a command, and stop before the answer is put into words. They suppose that memory doesn't run out, and that you take fewer than 2^63 hints and 2^63 moves.
+**Proved,** for every cupboard and arrangement:
+
+*The rules*
+- Nothing has more than one partner, and a lid only ever sits on a container that it fits.
+- A lid and a container are found to be eloping exactly when both strictly prefer each other to their present situation.
+- An arrangement is judged a win exactly when it's a peace that meets all of the demands.
+
+*Moves*
+- The move that was read is the move that's made, and a line that's refused changes nothing. A pairing that fits is refused only if it would move a taped lid.
+- Each move that changes something counts one. `undo` takes back just the last such move, and doesn't lower the count of moves or of hints.
+- `quit` is the only command that ends the game, and only `new` and `next` change the cupboard. They deal the level asked for with the next seed, and start both counts at 0. The game's level and seed are always those that dealt its cupboard.
+
+*Tape*
+- A lid never leaves its container while it's taped, and only a lid that's on a container is ever taped.
+- `tape` and `peel` work on any lid that's on a container, and change nothing but its tape. Otherwise tape comes off only by `new` or `next`, or by following a hint to peel it.
+- `clear` takes off just the lids that aren't taped. Tape refuses any other move, or an `undo`, exactly when a taped lid would end up off its container.
+
+*Circles and par*
+- The game finds every peace of a cupboard, once each.
+- `propose` makes the peace in which everything on that side has the best partner that it has in any peace.
+- In any peace, `circles` finds every circle that leads to a neighboring peace, once each, and nothing else. Two peaces are neighbors if no third lies between them in every lid's ranking.
+- `circle` takes the circle with that number, and is refused only if there's no peace, no such number or tape in the way. After a `propose` or a `circle` that isn't refused, nobody elopes.
+- From the empty cupboard, with no tape in the way, par can be made with `propose` and `circle` alone, and can't be beaten that way.
+
+*Hints*
+- There's always a hint until you've won, and it can be followed when it's given. Only the first since the lids last moved is counted.
+- Before there's peace, a hint names a new pair that fits. After that, it's one of the circles that `circles` finds. Either the lids in it all move up their rankings and the containers down, or the other way around.
+- If tape is in the way of that pair or circle, the hint is instead to peel a lid that it would move. Hints don't steer around tape, so that lid may already be where it would win.
+- If you keep following the hints, and peel when they say so, you win, from any point in any game.
+
+These proofs begin once a line has been read as a command, and stop before the answer is put into words. They suppose that the game doesn't crash or run out of memory, and that you take fewer than 2^63 hints and 2^63 moves.
 
 **Checked on every deal.** The dealer throws away cupboards until one passes, and it's proved that any which passes has all of these:
-- It has one or two solutions.
-- Every demand matters, and neither the peace that's best for the lids nor the one that's best for the containers wins.
+- It can be won, by just one or two arrangements.
+- Every demand matters: without it, another peace would win.
+- Neither the peace that's best for the lids nor the one that's best for the containers wins.
 - It has a soup tub, and everything in it has at least two choices. Everything ranks just what it fits, once each.
-- It has its level's number of demands, and at least its level's number of peaceful arrangements.
+- It has its level's number of demands, and at least its level's number of peaces.
 
 **Only tested:**
 - Commands are read rightly, and the screen says what was found. A referee plays whole games, and judges them from the printed text and its own record of what it typed.
-- The order of the circles, which side is said to move up, the demands under each, the number in a hint, and wrapping a circle at 80 columns.
+- The order of the circles, that each begins with its alphabetically first lid, which side is said to move up, the demands under each, the number in a hint, and wrapping a circle at 80 columns.
 - The line that lists the taped lids, that a refusal or a hint names the alphabetically first one in the way, and that other refusals come before the tape's.
-- No line crashes the game. That's proved only of finding a hint and following it.
-- Dealing ends, search for par included, with as many lids and containers as the level says.
+- No line crashes the game. That's proved only of choosing a hint and following it, and not of printing it.
+- Dealing a cupboard and finding its par always finish, and the cupboard has as many lids and containers as the level says.
 - A level and a seed always give the same cupboard.
 - The options, exiting after `quit`, the exit codes, and that each answer arrives at once.
