@@ -107,3 +107,17 @@ test "follow peels a lid only after a hint has said to" {
   expect session.answer("hint") == circle
   expect session.answer("follow").contains("YOU WIN, with 1 hint!")
 }
+
+test "a stray q changes nothing, and ? and exit stand for help and quit" {
+  var session = Session(:student, 1)
+  screen = session.answer("b s")
+  for line in ["q", "Q"] {
+    expect session.answer(line) == `Name a lid and a container, as in "amber soup", or type "help".`
+    expect not session.is_over
+  }
+
+  expect session.answer("look") == screen
+  expect session.answer("?") == commands.help
+  expect session.answer("exit") == "You close the cupboard. Something falls over inside."
+  expect session.is_over
+}
