@@ -57,9 +57,16 @@ pub const help = """
     help, quit
   """
 
+// Commands ignore case, and a comma counts as a space.
+fn plain(line: Str) -> Text { line.lower_ascii().replace(",", " ") }
+
+pub spec fn says_to_quit(line: Str) -> Bool { plain(line).words().list() is ["quit"] | ["exit"] }
+
 pub fn parse(line: Str) -> Command {
-  plain = line.lower_ascii().replace(",", " ")
-  words = plain.words().list()
+  claim (succeeds and result is :quit) == says_to_quit(line)
+
+  plain_line = plain(line)
+  words = plain_line.words().list()
   match words {
     [] | ["look"] => :look
     ["clear"] => :clear

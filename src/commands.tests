@@ -88,7 +88,7 @@ fn asks_for(line: Str, command: Command) -> Bool {
     :deal(some(level)) => words.join(" ") == "new {level.number()}"
     :next_level => words is ["next"]
     :help => words is ["help"] | ["?"]
-    :quit => words is ["quit"] | ["q"] | ["exit"]
+    :quit => words is ["quit"] | ["exit"]
   }
 }
 
@@ -103,4 +103,37 @@ fn misread_line(start: Str, more: Int) -> Text? {
 test "no line of up to four words does something that it didn't ask for" {
   set_time_limit(120s)
   expect misread_line("", 4) is none
+}
+
+// The commands that README.md and NOTES.md give. Take a new one from there, not from `parse`.
+const given_words: List<Text> = [
+  "swap", "lift", "tape", "peel", "clear", "propose", "circles", "circle", "undo", "hint", "follow",
+  "look", "next", "new", "help", "?", "quit", "exit",
+]
+
+// Every word of one or two keys, or of those and a letter, every start of a given word, and
+// other programs' commands.
+fn stray_words() -> List<Text> {
+  keys = List.filled_by(94, at => "{Char(u8('!') + u8(at))}")
+  var words = copy keys
+  for first in keys {
+    for second in keys {
+      words.push(first + second)
+      for third in "abcdefghijklmnopqrstuvwxyz".chars { words.push("{first}{second}{third}") }
+    }
+  }
+
+  for word in given_words {
+    for length in 1..word.size { words.push(word.first_bytes(length)) }
+  }
+
+  words + ["stop", "done", "close", "leave", "reset", "restart", "redo", "back", "show", "hints"]
+}
+
+test "no word is a command unless the player is told of it" {
+  set_time_limit(120s)
+  for word in stray_words() {
+    if word.contains(",") or given_words.has(word.lower_ascii()) { continue }
+    expect parse(word) fails :not_understood
+  }
 }

@@ -71,6 +71,9 @@ pub fn Session.answer(edit self, line: Str) -> Text {
 
   claim if commands.parse(line) fails { identical(self, old self) }
 
+  // Only a line that says `quit` or `exit` ends the sitting.
+  claim if @is_over { old @is_over or commands.says_to_quit(line) }
+
   // Short of a new deal, no line at all moves a lid that was taped.
   claim @seed != old @seed or every pair in (old @game).present.pairs {
     not (old @game).taped.has(pair.lid) or @game.present.pairs.has(pair)
