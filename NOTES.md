@@ -16,6 +16,7 @@
 10. I can always make par with `propose` and `circle` alone, and can never beat it that way.
 11. A lid never leaves its container while it's taped.
 12. Only a lid that's on a container is ever taped.
+13. Only `quit`, `exit` or the end of my input ends the game.
 
 ## Other rules
 - A ranking has no ties, and a container ranks only the lids that fit it.
@@ -48,6 +49,7 @@
 - A win says how many hints were taken. Asking twice without moving counts once, even with a `tape` or a `peel` between, and `undo` doesn't give a hint back.
 - The player may keep moving after a win, and may go to any level without one.
 - `new` and `next` deal with the next seed, and can't be undone. At the last level, `next` stays there. A level and a seed always give the same cupboard.
+- The commands are those in the help, with `exit` for `quit` and `?` for `help`. No other word acts as one, so a lone `q` changes nothing, and gets the usual advice.
 - Commands ignore case, and a comma counts as a space. Any start of a name will do, a side's too, a container's name is its first word, and either partner may come first. An empty line shows the cupboard.
 - Among the names in a move, a `tape` or a `peel`, the words `put`, `the`, `lid`, `on`, `and` and any container's second word are skipped. Any other command is refused unless it's the whole line.
-- Nothing is saved. The game exits with 0 at `quit` or the end of its input, and with 2 for a wrong option or unreadable input. If its output is lost, it plays on, and at the end says so and exits with 101. A closed pipe ends it at once, with 141.
+- Nothing is saved. The game exits with 0 at `quit`, `exit` or the end of its input, and with 2 for a wrong option or unreadable input. If its output is lost, it plays on, and at the end says so and exits with 101. A closed pipe ends it at once, with 141.

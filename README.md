@@ -45,7 +45,7 @@ When you're sure of a lid, `tape bamboo` fixes it to its container until `peel b
     HINT: the next step would move the bamboo lid, so peel its tape off first.
     Type "follow", or "peel bamboo".
 
-The other commands are `lift`, `clear`, `undo`, `look`, `next`, `new` and `quit`, and `help` explains them.
+The other commands are `lift`, `clear`, `undo`, `look`, `next`, `new` and `quit`, and `help` explains them. You can also type `exit` for `quit`, and `?` for `help`.
 
 ## How sure it is
 A peace is an arrangement in which nobody would elope.
@@ -60,7 +60,8 @@ A peace is an arrangement in which nobody would elope.
 *Moves*
 - The move that was read is the move that's made, and a line that's refused changes nothing. A pairing that fits is refused only if it would move a taped lid.
 - Each move that changes something counts one. `undo` takes back just the last such move, and doesn't lower the count of moves or of hints.
-- `quit` is the only command that ends the game, and only `new` and `next` change the cupboard. They deal the level asked for with the next seed, and start both counts at 0. The game's level and seed are always those that dealt its cupboard.
+- No line ends the game unless it's `quit` or `exit`. This proof begins with the text that you typed.
+- Only `new` and `next` change the cupboard. They deal the level asked for with the next seed, and start both counts at 0. The game's level and seed are always those that dealt its cupboard.
 
 *Tape*
 - A lid never leaves its container while it's taped, and only a lid that's on a container is ever taped.
@@ -80,7 +81,7 @@ A peace is an arrangement in which nobody would elope.
 - If tape is in the way of that pair or circle, the hint is instead to peel a lid that it would move. Hints don't steer around tape, so that lid may already be where it would win.
 - If you keep following the hints, and peel when they say so, you win, from any point in any game.
 
-These proofs begin once a line has been read as a command, and stop before the answer is put into words. They suppose that the game doesn't crash or run out of memory, and that you take fewer than 2^63 hints and 2^63 moves.
+The other proofs begin once a line has been read as a command, and all stop before the answer is put into words. They suppose that the game doesn't crash or run out of memory, and that you take fewer than 2^63 hints and 2^63 moves.
 
 **Checked on every deal.** The dealer throws away cupboards until one passes, and it's proved that any which passes has all of these:
 - It can be won, by just one or two arrangements.
@@ -91,6 +92,7 @@ These proofs begin once a line has been read as a command, and stop before the a
 
 **Only tested:**
 - Commands are read rightly, and the screen says what was found. A referee plays whole games, and judges them from the printed text and its own record of what it typed.
+- No word is a command unless this page gives it.
 - The order of the circles, that each begins with its alphabetically first lid, which side is said to move up, the demands under each, the number in a hint, and wrapping a circle at 80 columns.
 - The line that lists the taped lids, that a refusal or a hint names the alphabetically first one in the way, and that other refusals come before the tape's.
 - No line crashes the game. That's proved only of choosing a hint and following it, and not of printing it.

@@ -75,7 +75,7 @@ pub fn parse(line: Str) -> Command {
     ["follow"] => :follow
     ["next"] => :next_level
     ["help"] | ["?"] => :help
-    ["quit"] | ["q"] | ["exit"] => :quit
+    ["quit"] | ["exit"] => :quit
     ["new"] => :deal(none)
     ["new", number] => :deal(level_named(number) else fail Mistake.bad_level)
     ["new", ..] => fail Mistake.bad_level

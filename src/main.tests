@@ -11,9 +11,10 @@ test "the game starts at level 1, and ends with its input" with scenarios {
   })
 }
 
-test "nothing is obeyed after quit" with scenarios {
+test "nothing is obeyed after quit or exit" with scenarios {
+  word = each("quit", "exit")
   with_game(() => {
-    output = run_command("--level 6 --seed 5", input: "undo\r\nquit\nlook\n").stdout
+    output = run_command("--level 6 --seed 5", input: "q\nundo\r\n{word}\nlook\n").stdout
     expect output.contains("== Level 6: Grandmother's Pantry (seed 5) == moves 0, par 6\n")
     expect output.ends_with(
       "There's nothing to undo.\n\nYou close the cupboard. Something falls over inside.\n\n"
