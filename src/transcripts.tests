@@ -733,3 +733,23 @@ test "propose, circle and undo are refused only if they'd move a taped lid" {
     seed: 2,
   )
 }
+
+test "new skips a seed that would deal the same cupboard" {
+  expect_transcript(
+    :student,
+    """
+      > new
+      == Level 1: The Student Shelf (seed 11066) == moves 0, par 2
+      LIDS
+        [ ] Keep the pie dish covered by something clear.
+      ELOPING: everyone is single, so any two that fit would run off together.
+      > new 2
+      == Level 2: The Newlyweds' Drawer (seed 11067) == moves 0, par 2
+      LIDS
+        [ ] Keep the rice pan covered by something heatproof.
+        [x] Keep the dented lid off the mystery pot. That's how it got the dent.
+      ELOPING: everyone is single, so any two that fit would run off together.
+      """,
+    seed: 11064,
+  )
+}
