@@ -58,6 +58,12 @@ fn gives_everyone_a_choice(cupboard: Cupboard) -> Bool {
     and cupboard.containers.all((_, ranking) => ranking.size >= 2)
 }
 
+// The two have the same lids, containers, rankings and demands, in whatever order the cook asks.
+pub spec fn Puzzle.repeats(self, other: Puzzle) -> Bool {
+  @cupboard == other.cupboard
+    and every demand: Demand { @demands.has(demand) == other.demands.has(demand) }
+}
+
 pub fn Puzzle.is_won_by(self, arrangement: Arrangement) -> Bool {
   claim result == is_solution(@cupboard, @demands, arrangement)
 

@@ -30,9 +30,17 @@ spec fn Session.allows(self, command: Command) -> Bool {
   }
 }
 
+// The seed is the first later one that deals another puzzle than the one that was left.
+spec fn Session.is_first_other_deal(self, before: Session) -> Bool {
+  steps = @seed -% before.seed
+  steps >= 1 and not @game.puzzle.repeats(before.game.puzzle) and every step in 1..steps {
+    Puzzle.deal(@level, before.seed +% step).repeats(before.game.puzzle)
+  }
+}
+
 // Only a deal changes the level or the seed, and only `quit` ends the sitting.
 spec fn Session.is_where_asked(self, before: Session, command: Command) -> Bool {
-  is_next_deal = @seed == before.seed +% 1 and not @is_over
+  is_next_deal = @is_first_other_deal(before) and not @is_over
   match command {
     :deal(asked) => is_next_deal and @level == (asked else before.level)
     :next_level => is_next_deal and Int(@level) == min(Int(before.level) + 1, Level.all.size - 1)
@@ -123,7 +131,11 @@ fn Session.obey(edit self, command: Command) -> Text {
 fn Session.next_level(self) -> Level? { Level.numbered(@level.number() + 1) }
 
 // Any other seed will do, so the largest is followed by the smallest.
-fn Session.deal(edit self, level: Level) { self = Session(level, @seed +% 1) }
+fn Session.deal(edit self, level: Level) {
+  claim @level == level and @is_first_other_deal(old self) and @game.is_fresh() and not @is_over
+
+  self = Session(level, @seed +% 1)
+}
 
 fn Session.screen(self) -> Text {
   heading = "== Level {@level.number()}: {@level.title} (seed {@seed}) =="
