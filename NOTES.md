@@ -17,6 +17,7 @@
 11. A lid never leaves its container while it's taped.
 12. Only a lid that's on a container is ever taped.
 13. Only `quit`, `exit` or the end of my input ends the game.
+14. `new` and `next` never deal the cupboard that I'm leaving.
 
 ## Other rules
 - A ranking has no ties, and a container ranks only the lids that fit it.
@@ -48,7 +49,7 @@
 - In a hint's circle, either all of the lids move up their rankings, or all of the containers do.
 - A win says how many hints were taken. Asking twice without moving counts once, even with a `tape` or a `peel` between, and `undo` doesn't give a hint back.
 - The player may keep moving after a win, and may go to any level without one.
-- `new` and `next` deal with the next seed, and can't be undone. At the last level, `next` stays there. A level and a seed always give the same cupboard.
+- `new` and `next` take the first later seed whose deal differs from the one being left, in its lids, containers, rankings or demands. The order of the demands makes no difference, and nor do earlier deals. They can't be undone. At the last level, `next` stays there. A level and a seed always give the same cupboard.
 - The commands are those in the help, with `exit` for `quit` and `?` for `help`. No other word acts as one, so a lone `q` changes nothing, and gets the usual advice.
 - Commands ignore case, and a comma counts as a space. Any start of a name will do, a side's too, a container's name is its first word, and either partner may come first. An empty line shows the cupboard.
 - Among the names in a move, a `tape` or a `peel`, the words `put`, `the`, `lid`, `on`, `and` and any container's second word are skipped. Any other command is refused unless it's the whole line.

@@ -61,7 +61,7 @@ A peace is an arrangement in which nobody would elope.
 - The move that was read is the move that's made, and a line that's refused changes nothing. A pairing that fits is refused only if it would move a taped lid.
 - Each move that changes something counts one. `undo` takes back just the last such move, and doesn't lower the count of moves or of hints.
 - No line ends the game unless it's `quit` or `exit`. This proof begins with the text that you typed.
-- Only `new` and `next` change the cupboard. They deal the level asked for with the next seed, and start both counts at 0. The game's level and seed are always those that dealt its cupboard.
+- Only `new` and `next` change the cupboard. They deal the level asked for, and start both counts at 0. They take the first later seed whose deal differs from the one that you're leaving, in its lids, containers, rankings or demands. The game's level and seed are always those that dealt its cupboard.
 
 *Tape*
 - A lid never leaves its container while it's taped, and only a lid that's on a container is ever taped.
@@ -96,6 +96,6 @@ The other proofs begin once a line has been read as a command, and all stop befo
 - The order of the circles, that each begins with its alphabetically first lid, which side is said to move up, the demands under each, the number in a hint, and wrapping a circle at 80 columns.
 - The line that lists the taped lids, that a refusal or a hint names the alphabetically first one in the way, and that other refusals come before the tape's.
 - No line crashes the game. That's proved only of choosing a hint and following it, and not of printing it.
-- Dealing a cupboard and finding its par always finish, and the cupboard has as many lids and containers as the level says.
+- Dealing a cupboard, finding one that differs from the last and finding its par always finish, and the cupboard has as many lids and containers as the level says.
 - A level and a seed always give the same cupboard.
 - The options, exiting after `quit`, the exit codes, and that each answer arrives at once.

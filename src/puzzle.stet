@@ -64,6 +64,12 @@ pub spec fn Puzzle.repeats(self, other: Puzzle) -> Bool {
     and every demand: Demand { @demands.has(demand) == other.demands.has(demand) }
 }
 
+pub fn Puzzle.is_same_as(self, other: Puzzle) -> Bool {
+  claim result == @repeats(other)
+
+  @cupboard == other.cupboard and Set.of(@demands) == Set.of(other.demands)
+}
+
 pub fn Puzzle.is_won_by(self, arrangement: Arrangement) -> Bool {
   claim result == is_solution(@cupboard, @demands, arrangement)
 

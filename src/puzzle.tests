@@ -20,6 +20,17 @@ test "a seed decides the deal" {
   expect Puzzle.deal(:office, 7) != Puzzle.deal(:office, 8)
 }
 
+test "the order of the demands doesn't make another puzzle, but that of a ranking does" {
+  puzzle = Puzzle.deal(:office, 7)
+  reordered = Puzzle.of(puzzle.cupboard, puzzle.demands.reversed()) else panic("it can be won")
+  expect reordered.is_same_as(puzzle) and reordered.demands != puzzle.demands
+
+  var cupboard = love_triangle()
+  first = Puzzle.of(cupboard, []) else panic("there are no demands")
+  cupboard.containers[:jam] = [:foil, :bamboo, :amber]
+  expect Puzzle.of(cupboard, []) is some(second) and not second.is_same_as(first)
+}
+
 // A seed that was passed to a friend has to mean the same in a later version.
 test "the first seeds of each level deal what they always have" {
   checksums = Level.all.map(level => {

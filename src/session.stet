@@ -130,11 +130,23 @@ fn Session.obey(edit self, command: Command) -> Text {
 
 fn Session.next_level(self) -> Level? { Level.numbered(@level.number() + 1) }
 
-// Any other seed will do, so the largest is followed by the smallest.
+// Two seeds can deal the same puzzle. The largest seed is followed by the smallest.
 fn Session.deal(edit self, level: Level) {
   claim @level == level and @is_first_other_deal(old self) and @game.is_fresh() and not @is_over
 
-  self = Session(level, @seed +% 1)
+  var steps = 1
+  loop {
+    invariant steps >= 1
+      and every step in 1..steps { Puzzle.deal(level, @seed +% step).repeats(@game.puzzle) }
+
+    next = Session(level, @seed +% steps)
+    if not next.game.puzzle.is_same_as(@game.puzzle) {
+      self = next
+      return
+    }
+
+    steps += 1
+  }
 }
 
 fn Session.screen(self) -> Text {

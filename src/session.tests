@@ -6,6 +6,25 @@ test "next goes up a level until the last, and new stays or jumps" {
   expect session.answer("new") == Session(:newlyweds, 14).screen()
 }
 
+test "a deal skips only a repeat of the puzzle that's being left" {
+  // Of the seeds that the game picks for itself, these are repeated by the next.
+  for seed in [11064, 20460, 27609, 31353, 63465, 74750, 91533, 94208, 98157] {
+    for (line, level, steps) in [
+      ("new", Level.student, 2),
+      ("new 1", Level.student, 2),
+      ("next", Level.newlyweds, 1),
+    ] {
+      var session = Session(:student, seed)
+      expect session.answer(line) == Session(level, seed + steps).screen()
+    }
+  }
+
+  // Here the demand is all that differs.
+  var session = Session(:student, 49762)
+  expect session.game.puzzle.cupboard == Puzzle.deal(:student, 49763).cupboard
+  expect session.answer("new") == Session(:student, 49763).screen()
+}
+
 test "there's a cupboard after the largest seed" {
   var session = Session(:student, Int.max_value())
   expect session.answer("new") == Session(:student, Int.min_value()).screen()
