@@ -193,6 +193,13 @@ pub fn Game.undo(edit self) {
 pub fn Game.ask_for_hint(edit self) {
   claim @has_hinted(old self)
 
+  // If some win keeps all of the tape, the player is never told to peel.
+  claim every win: Arrangement {
+    if is_solution(@puzzle.cupboard, @puzzle.demands, win) and @tape_allows(win) {
+      @hint is not some(:peel(_))
+    }
+  }
+
   // The player is never told to peel tape that isn't in the way.
   claim if @hint is some(:peel(lid)) {
     next_hint(@puzzle, @present) is some(step)
@@ -267,6 +274,13 @@ pub fn follow_hints_to_the_end(edit game: Game) {
   claim terminates
   claim never panics except [too_many_hints, too_many_moves]
   claim succeeds and is_solution(game.puzzle.cupboard, game.puzzle.demands, game.present)
+
+  // No win could have been reached with fewer lids peeled.
+  claim every win: Arrangement {
+    if is_solution(game.puzzle.cupboard, game.puzzle.demands, win) {
+      (old game).taped.size - game.taped.size <= (old game).peels_to_reach(win)
+    }
+  }
 
   while not game.is_won() {
     spec is_peaceful = game.puzzle.cupboard.is_stable(game.present)

@@ -1,4 +1,6 @@
+import random { Rng }
 import ./fixtures { arranged, best_for_lids, compromise, pairs, soup_puzzle, spare_lid }
+import ./levels { Level }
 
 fn peaceful_game() -> Game {
   var game = Game(soup_puzzle())
@@ -169,4 +171,38 @@ test "hints win from a muddle, whatever is taped" (tried: List<(Pair, Bool)>) {
 
   follow_hints_to_the_end(edit game)
   expect game.is_won()
+}
+
+// Puts on some of a peace, and a few other lids, and tapes down some of each.
+fn taped_muddle(puzzle: Puzzle, edit rng: Rng) -> Game {
+  var game = Game(puzzle)
+  fitting = kitchenware.all_pairs().filter(pair => puzzle.cupboard.fits(pair))
+  share = rng.float() * 2.0
+  peace = puzzle.peaces[rng.below(puzzle.peaces.size)]
+  game.put(peace.pairs.keys().filter(_ => share >= 1.0 or rng.chance(share)))
+  if rng.chance(0.5) { game.put(rng.sample(fitting, rng.between(1, 3))) }
+  for pair in rng.sample(game.present.pairs.keys(), rng.between(0, 9)) { game.tape(pair.lid) }
+  game
+}
+
+fn Game.lids_kept_by(self, other: Arrangement) -> Set<Lid> {
+  @taped.filter(lid => other.container_of(lid) == @present.container_of(lid))
+}
+
+fn Game.best_wins(self) -> List<Arrangement> {
+  wins = @puzzle.peaces.filter(peace => @puzzle.is_won_by(peace))
+  wins.filter(win => wins.all(other => @lids_kept_by(other).size <= @lids_kept_by(win).size))
+}
+
+test "following the hints leaves as much tape on as a best win keeps" {
+  set_time_limit(120s)
+  seed = each(0..10)
+  puzzle = Puzzle.deal(each(Level.all), seed)
+  var rng = random.new(seed)
+  for _ in 0..20 {
+    var game = taped_muddle(puzzle, edit rng)
+    most_kept = game.lids_kept_by(game.best_wins()[0]).size
+    follow_hints_to_the_end(edit game)
+    expect game.is_won() and game.taped.size == most_kept
+  }
 }

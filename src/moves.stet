@@ -133,6 +133,11 @@ pub spec fn Game.has_undone(self, before: Game) -> Bool {
     and @moves_made == before.moves_made
 }
 
+// How many taped lids the arrangement doesn't have on the containers that they're taped to.
+spec fn Game.peels_to_reach(self, goal: Arrangement) -> Int {
+  @present.pairs.count(pair => @taped.has(pair.lid) and not goal.pairs.has(pair))
+}
+
 // A hint moves nothing, can be followed, and counts only if it's the first since the last move.
 pub spec fn Game.has_hinted(self, before: Game) -> Bool {
   identical((@puzzle, @present, @past), (before.puzzle, before.present, before.past))
