@@ -1,7 +1,7 @@
 # Notes
 
 ## Open questions
-- What should a hint do when tape is in its way? The ticket on tape doesn't say, and refusing every `follow` would break rule 7. So the hint asks for that lid to be peeled, and `follow` peels it and moves nothing. Hints don't steer around tape, so one may ask this of a lid that's already where it would win.
+- Does rule 13 cover input that can't be read, or output that has nowhere to go? I took it to be about what's typed, so those still end the game, as the last line below says.
 
 ## Rules that must always hold
 1. Nothing has more than one partner.
@@ -10,7 +10,7 @@
 4. Every cupboard that I'm dealt can be won.
 5. Any peaceful arrangement that meets the cook's demands wins, and nothing else does.
 6. A hint's circle of exchanges never breaks the peace.
-7. If I keep following the hints, I win.
+7. If I keep following the hints, I win, and they peel no more lids than a best win needs. So if some win keeps all of my tape, I'm never asked to peel.
 8. `circles` lists every open circle once, and nothing else, and a hint's circle is always among them.
 9. After a `propose` or a `circle` that isn't refused, nobody elopes.
 10. I can always make par with `propose` and `circle` alone, and can never beat it that way.
@@ -34,8 +34,10 @@
 - `circle 2` takes that circle of the present peace, whether or not they've been listed.
 - Without peace, `circles`, and `circle` with a number, say to make peace first. Any other wrong line whose first word is `circle` or `propose` gets that command's advice, as does a number that isn't listed. A number is any run of digits, with or without a sign.
 - `propose`, `circles` and `circle` don't count as hints.
-- Before there's peace, a hint names one pair of the nearest peace. After that it shows a circle, with its number in the list.
-- If tape would refuse that pair or circle, the hint asks instead for the lid that the refusal would name to be peeled. `follow` peels it, or asks for a new hint if it's no longer taped.
+- An arrangement keeps a taped lid if it has that lid on the container that it's taped to. A win is best if no other win keeps more taped lids.
+- Before there's peace, a hint names one pair of the nearest peace among those that keep every taped lid that some one best win keeps. After that it shows a circle toward the nearest best win, with its number in the list.
+- If tape would still refuse that pair or circle, and no sooner, the hint asks instead for the lid that the refusal would name to be peeled. `follow` peels it, or asks for a new hint if it's no longer taped.
+- Each `hint` goes by the tape as it is then, so asking again after `tape` or `peel` may give another. `follow` does what the last one said.
 - A hint can be followed only until the lids next move. It outlasts `tape` and `peel`, but tape that was put on after the hint refuses its move like any other.
 - `tape amber` fixes that lid to its container, and `peel amber` frees it. Both name one lid as `lift` does, and are refused as it is for a wrong name or a loose lid. Otherwise they show the cupboard, even if nothing changed. Neither counts as a move, or is a step for `undo`.
 - While any lids are taped, one line above the cook's demands lists them alphabetically. Tape doesn't stop a win, or a deal. Each deal starts with none.

@@ -40,7 +40,7 @@ Par is the fewest moves that win from the empty cupboard by `propose` and `circl
     The containers move up, the lids make do, and still nobody elopes.
     Type "follow", or "swap bamboo iron elastic".
 
-When you're sure of a lid, `tape bamboo` fixes it to its container until `peel bamboo`. Neither costs a move. `clear` leaves a taped lid on, and any other move or `undo` that would shift it is refused. If tape is in a hint's way, the hint says so, and `follow` then only peels it:
+When you're sure of a lid, `tape bamboo` fixes it to its container until `peel bamboo`. Neither costs a move. `clear` leaves a taped lid on, and any other move or `undo` that would shift it is refused. Hints head for a *best* win, which is one that keeps as many of your taped lids as any win does. If other tape is in a hint's way, the hint says so, and `follow` then only peels it:
 
     HINT: the next step would move the bamboo lid, so peel its tape off first.
     Type "follow", or "peel bamboo".
@@ -77,9 +77,10 @@ A peace is an arrangement in which nobody would elope.
 
 *Hints*
 - There's always a hint until you've won, and it can be followed when it's given. Only the first since the lids last moved is counted.
+- Each hint goes by the tape as it is when you ask.
 - Before there's peace, a hint names a new pair that fits. After that, it's one of the circles that `circles` finds. Either the lids in it all move up their rankings and the containers down, or the other way around.
-- If tape is in the way of that pair or circle, the hint is instead to peel a lid that it would move. Hints don't steer around tape, so that lid may already be where it would win.
-- If you keep following the hints, and peel when they say so, you win, from any point in any game.
+- If tape is in the way of that pair or circle, the hint is instead to peel a lid that it would move, and that some best win doesn't keep. If some win keeps all of your tape, you're never asked to peel.
+- If you keep following the hints, and peel when they say so, you win, from any point in any game. No win could have been reached with fewer lids peeled.
 
 The other proofs begin once a line has been read as a command, and all stop before the answer is put into words. They suppose that the game doesn't crash or run out of memory, and that you take fewer than 2^63 hints and 2^63 moves.
 
@@ -94,6 +95,7 @@ The other proofs begin once a line has been read as a command, and all stop befo
 - Commands are read rightly, and the screen says what was found. A referee plays whole games, and judges them from the printed text and its own record of what it typed.
 - No word is a command unless this page gives it.
 - The order of the circles, that each begins with its alphabetically first lid, which side is said to move up, the demands under each, the number in a hint, and wrapping a circle at 80 columns.
+- Which of several helpful pairs or circles a hint chooses.
 - The line that lists the taped lids, that a refusal or a hint names the alphabetically first one in the way, and that other refusals come before the tape's.
 - No line crashes the game. That's proved only of choosing a hint and following it, and not of printing it.
 - Dealing a cupboard, finding one that differs from the last and finding its par always finish, and the cupboard has as many lids and containers as the level says.

@@ -1,11 +1,11 @@
 // One puzzle in play: the player's moves and tape, and the hints that they've seen.
-part moves
+part moves, proofs/game
 
 import ./arrangement { Arrangement, exchanged, following }
 import ./circles { is_open, open_circle_keeps_the_peace, open_circles }
 import ./cupboard { Cupboard }
 import ./demands { is_solution }
-import ./hints { Hint, next_hint }
+import ./hints { Hint, fewest_peels, next_hint, places_to_win }
 import ./kitchenware { Container, Lid, Pair }
 import ./par { can_steer }
 import ./puzzle { Puzzle }
@@ -32,7 +32,8 @@ pub type Game {
   pub readonly present: Arrangement = Arrangement(),
   pub readonly past: List<Arrangement> = [],
   pub readonly taped: Set<Lid> = Set(),
-  pub readonly hint: Hint? = none,  // shown since the last move
+  pub readonly hint: Hint? = none,           // shown since the last move
+  hinted_tape: Arrangement = Arrangement(),  // what was taped down when that hint was chosen
   pub readonly hints_taken: Int = 0,
   pub readonly moves_made: Int = 0,
 }
@@ -49,7 +50,7 @@ pub type Game {
   }
   // A hint is never left over from another arrangement.
   claim if @hint is some(shown) {
-    shown.suits(@puzzle, @present) and shown.helps(@puzzle, @present)
+    shown.suits(@puzzle, @present) and shown.helps(@puzzle, @present, @hinted_tape)
   }
 
 pub fn Game.new(take puzzle: Puzzle) -> Game {
@@ -137,9 +138,7 @@ pub fn Game.peel(edit self, lid: Lid) {
 pub fn Game.clear(edit self) {
   claim succeeds and @has_cleared(old self)
 
-  var next = copy @present
-  next.lift_all_but(@taped)
-  @move_to(next)
+  @move_to(@taped_down())
 }
 
 pub fn Game.propose(edit self, side: Side) {
@@ -189,7 +188,8 @@ pub fn Game.undo(edit self) {
   @hint = none
 }
 
-// Asking again before the next move doesn't count as another hint.
+// Each hint goes by the tape as it is then. Asking again before the next move doesn't count as
+// another hint.
 pub fn Game.ask_for_hint(edit self) {
   claim @has_hinted(old self)
 
@@ -202,23 +202,46 @@ pub fn Game.ask_for_hint(edit self) {
 
   // The player is never told to peel tape that isn't in the way.
   claim if @hint is some(:peel(lid)) {
-    next_hint(@puzzle, @present) is some(step)
+    next_hint(@puzzle, @present, @hinted_tape) is some(step)
       and @present.after(step.pairs()).container_of(lid) != @present.container_of(lid)
   }
 
-  if @taped.is_empty() and @hint is some(:nudge(_) | :circle(_)) { return }
-  step = next_hint(@puzzle, @present) else return
-  hint = if @tape_in_the_way(@present.after(step.pairs())) is some(lid) {
-    Hint.peel(lid)
-  } else {
-    step
-  }
-
+  // Without tape, a hint that was chosen without it still stands.
+  if @hint is not none and @taped.is_empty() and @hinted_tape.pairs.is_empty() { return }
+  tape = @taped_down()
+  hint = @choose_hint(tape) else return
+  proof good_tape_is_never_peeled(self, tape, hint)
   if @hint is none {
     @hints_taken = @hints_taken.checked_add(1) else too_many_hints()
   }
 
   @hint = hint
+  @hinted_tape = tape
+}
+
+// The next step, or else the first lid whose tape is in its way.
+fn Game.choose_hint(self, tape: Arrangement) -> Hint? {
+  proved require @has_tape(tape)
+  claim (result is none) == is_solution(@puzzle.cupboard, @puzzle.demands, @present)
+  claim if result is some(hint) {
+    hint.suits(@puzzle, @present)
+      and hint.helps(@puzzle, @present, tape)
+      and @tape_lets_follow(hint)
+  }
+
+  claim if result is some(:peel(lid)) {
+    next_hint(@puzzle, @present, tape) is some(step)
+      and @present.after(step.pairs()).container_of(lid) != @present.container_of(lid)
+  }
+
+  step = try next_hint(@puzzle, @present, tape)
+  next = @present.after(step.pairs())
+  proof hints.peeling_helps(@puzzle, tape, next)
+  lid = @tape_in_the_way(next) else return step
+  prove @present.container_of(lid) is some(container)
+    and tape.pairs.has(Pair { lid, container })
+    and not next.pairs.has(Pair { lid, container })
+  :peel(lid)
 }
 
 fn too_many_hints() -> never { panic("nobody takes 2^63 hints") }
@@ -235,6 +258,14 @@ pub fn Game.follow_hint(edit self) {
   }
 }
 
+fn Game.taped_down(self) -> Arrangement {
+  claim @has_tape(result)
+
+  var tape = copy @present
+  tape.lift_all_but(@taped)
+  tape
+}
+
 fn Game.pair_of(self, lid: Lid) -> Pair {
   if not @puzzle.cupboard.lids.has(lid) { fail Refusal.no_such_lid(lid) }
   Pair { lid, container: @present.container_of(lid) else fail Refusal.loose_lid(lid) }
@@ -243,6 +274,9 @@ fn Game.pair_of(self, lid: Lid) -> Pair {
 // Returns the alphabetically first taped lid that `next` doesn't leave on its container.
 fn Game.tape_in_the_way(self, next: Arrangement) -> Lid? {
   claim (result is none) == @tape_allows(next)
+  claim if result is some(lid) {
+    @taped.has(lid) and next.container_of(lid) != @present.container_of(lid)
+  }
 
   Lid.all.first_where(
     lid => @taped.has(lid) and next.container_of(lid) != @present.container_of(lid)
@@ -282,32 +316,26 @@ pub fn follow_hints_to_the_end(edit game: Game) {
     }
   }
 
+  spec start = game
+  spec first_tape = game.taped_down()
+  spec var tape = first_tape
+  proof fewest_peels_are_needed(start, first_tape)
   while not game.is_won() {
-    spec is_peaceful = game.puzzle.cupboard.is_stable(game.present)
+    invariant identical(game.puzzle, start.puzzle) and game.has_tape(tape)
+    invariant start.taped.size - game.taped.size + fewest_peels(start.puzzle, tape)
+      <= fewest_peels(start.puzzle, first_tape)
 
     decreases (
-      if is_peaceful { 0 } else { 1 + hints.pairs_to_peace(game.puzzle, game.present) },
-      hints.places_to_win(game.puzzle, game.present),
       game.taped.size,
+      game.steps_to_peace(tape),
+      places_to_win(game.puzzle, game.present, tape),
     )
 
     game.ask_for_hint()
     spec hinted = game
     game.follow_hint()
-
-    // A nudge gets nearer to peace.
-    prove if hinted.hint is some(:nudge(_)) {
-      not is_peaceful
-        and hints.pairs_to_peace(game.puzzle, game.present)
-          < hints.pairs_to_peace(hinted.puzzle, hinted.present)
-    }
-
-    // A circle keeps it, and gets nearer to a win. Any other hint only leaves less tape.
-    prove if hinted.hint is some(:circle(_)) {
-      is_peaceful
-        and game.puzzle.cupboard.is_stable(game.present)
-        and hints.places_to_win(game.puzzle, game.present)
-          < hints.places_to_win(hinted.puzzle, hinted.present)
-    }
+    spec left = game.taped_down()
+    proof following_makes_progress(hinted, tape, game, left)
+    spec tape = left
   }
 }

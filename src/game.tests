@@ -206,3 +206,61 @@ test "following the hints leaves as much tape on as a best win keeps" {
     expect game.is_won() and game.taped.size == most_kept
   }
 }
+
+// The step that a hint may give, by the words of the rule. Ties go to the first peace, and any of
+// the gentlest circles will do.
+fn Game.allowed_steps(self) -> List<Hint> {
+  cupboard = @puzzle.cupboard
+  wins = @best_wins()
+  if not cupboard.is_peaceful(@present) {
+    nearest = @puzzle.peaces
+        .filter(peace => wins.any(win => @lids_kept_by(peace).has_all(@lids_kept_by(win))))
+        .min_by(peace => (peace.pairs.difference(@present.pairs).size, @puzzle.is_won_by(peace)))
+      else panic("a best win is such a peace")
+    return [:nudge(nearest.pairs.difference(@present.pairs).keys()[0])]
+  }
+
+  goal = wins.min_by(win => places_apart(cupboard, @present, win)) else panic("there's a win")
+  toward = @circles().filter(circle => {
+    places_apart(cupboard, @present.after(circle), goal) < places_apart(cupboard, @present, goal)
+  })
+
+  least = toward.map(circle => places_apart(cupboard, @present, @present.after(circle))).min()
+  toward
+    .filter(circle => least == places_apart(cupboard, @present, @present.after(circle)))
+    .map(circle => Hint.circle(circle))
+}
+
+fn places_apart(cupboard: Cupboard, a: Arrangement, b: Arrangement) -> Int {
+  cupboard.lids
+    .map((lid, ranking) => {
+      start = ranking.find_where(choice => a.container_of(lid) == choice) else ranking.size
+      end = ranking.find_where(choice => b.container_of(lid) == choice) else ranking.size
+      (start - end).abs()
+    })
+    .sum()
+}
+
+fn Game.hint_for(self, step: Hint) -> Hint {
+  torn = @taped.difference(@lids_kept_by(@present.after(step.pairs())))
+  if torn.keys().min_by(lid => lid.name) is some(lid) { :peel(lid) } else { step }
+}
+
+test "each hint heads for the nearest target that the tape allows, as the tape is then" {
+  set_time_limit(120s)
+  seed = each(0..10)
+  puzzle = Puzzle.deal(each(Level.all), seed)
+  var rng = random.new(seed)
+  for _ in 0..10 {
+    var game = taped_muddle(puzzle, edit rng)
+    while not game.is_won() {
+      game.ask_for_hint()
+      expect game.allowed_steps().any(step => game.hint == game.hint_for(step))
+      if rng.chance(0.3) and rng.choice(game.present.pairs.keys()) is some(pair) {
+        if rng.chance(0.5) { game.tape(pair.lid) } else { game.peel(pair.lid) }
+      } else {
+        game.follow_hint()
+      }
+    }
+  }
+}

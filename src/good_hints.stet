@@ -21,38 +21,89 @@ spec fn least(numbers: [Int]) -> Int {
   if numbers.size == 1 { last } else { min(least(numbers[..numbers.size - 1]), last) }
 }
 
-spec fn missing_pairs(from: Arrangement, to: Arrangement) -> Int {
+// Those chosen are just the peaces that pass the test.
+spec fn lists_just(
+  chosen: [Arrangement],
+  peaces: [Arrangement],
+  test: fn(Arrangement) -> Bool,
+) -> Bool {
+  (every one in chosen {
+    test(one) and any peace in peaces { identical(peace, one) }
+  })
+    and every peace in peaces {
+      not test(peace) or any one in chosen { identical(peace, one) }
+    }
+}
+
+pub spec fn missing_pairs(from: Arrangement, to: Arrangement) -> Int {
   to.pairs.count(pair => not from.pairs.has(pair))
 }
 
-// How many pairs of the nearest peace are missing.
-pub spec fn pairs_to_peace(puzzle: Puzzle, from: Arrangement) -> Int {
-  opaque
-
-  claim result >= 0
-  claim every peace in puzzle.peaces { result <= missing_pairs(from, peace) }
-  claim any peace in puzzle.peaces { result == missing_pairs(from, peace) }
-
-  least(puzzle.peaces.map(peace => missing_pairs(from, peace)))
-}
-
-// How many places the lids have to move, to reach the nearest win.
-pub spec fn places_to_win(puzzle: Puzzle, from: Arrangement) -> Int {
+// How many taped lids a best win doesn't keep.
+pub spec fn fewest_peels(puzzle: Puzzle, tape: Arrangement) -> Int {
   opaque
 
   claim result >= 0
   claim every peace in puzzle.peaces {
-    not is_solution(puzzle.cupboard, puzzle.demands, peace)
-      or result <= puzzle.cupboard.gap(from, peace)
+    not is_solution(puzzle.cupboard, puzzle.demands, peace) or result <= missing_pairs(peace, tape)
   }
 
   claim any peace in puzzle.peaces {
-    is_solution(puzzle.cupboard, puzzle.demands, peace)
-      and result == puzzle.cupboard.gap(from, peace)
+    is_solution(puzzle.cupboard, puzzle.demands, peace) and result == missing_pairs(peace, tape)
   }
 
   solutions = puzzle.peaces.filter(peace => is_solution(puzzle.cupboard, puzzle.demands, peace))
-  least(solutions.map(solution => puzzle.cupboard.gap(from, solution)))
+  least(solutions.map(solution => missing_pairs(solution, tape)))
+}
+
+// No other win keeps more taped lids.
+spec fn is_best_win(puzzle: Puzzle, tape: Arrangement, win: Arrangement) -> Bool {
+  is_solution(puzzle.cupboard, puzzle.demands, win)
+    and missing_pairs(win, tape) == fewest_peels(puzzle, tape)
+}
+
+// It keeps every taped lid that some one best win keeps, which is called the good tape.
+pub spec fn keeps_good_tape(puzzle: Puzzle, tape: Arrangement, arrangement: Arrangement) -> Bool {
+  opaque
+
+  any win in puzzle.peaces {
+    is_best_win(puzzle, tape, win)
+      and every pair in tape.pairs { arrangement.pairs.has(pair) or not win.pairs.has(pair) }
+  }
+}
+
+// How many pairs are missing of the nearest peace that keeps the good tape.
+pub spec fn pairs_to_peace(puzzle: Puzzle, from: Arrangement, tape: Arrangement) -> Int {
+  opaque
+
+  claim result >= 0
+  claim every peace in puzzle.peaces {
+    not keeps_good_tape(puzzle, tape, peace) or result <= missing_pairs(from, peace)
+  }
+
+  claim any peace in puzzle.peaces {
+    keeps_good_tape(puzzle, tape, peace) and result == missing_pairs(from, peace)
+  }
+
+  aims = puzzle.peaces.filter(peace => keeps_good_tape(puzzle, tape, peace))
+  least(aims.map(peace => missing_pairs(from, peace)))
+}
+
+// How many places the lids have to move, to reach the nearest best win.
+pub spec fn places_to_win(puzzle: Puzzle, from: Arrangement, tape: Arrangement) -> Int {
+  opaque
+
+  claim result >= 0
+  claim every peace in puzzle.peaces {
+    not is_best_win(puzzle, tape, peace) or result <= puzzle.cupboard.gap(from, peace)
+  }
+
+  claim any peace in puzzle.peaces {
+    is_best_win(puzzle, tape, peace) and result == puzzle.cupboard.gap(from, peace)
+  }
+
+  wins = puzzle.peaces.filter(peace => is_best_win(puzzle, tape, peace))
+  least(wins.map(win => puzzle.cupboard.gap(from, win)))
 }
 
 // In the circle, all of one side move up their rankings, and all of the other side move down.
@@ -70,28 +121,47 @@ spec fn favors_one_side(
     }
 }
 
-spec fn nudge_helps(puzzle: Puzzle, present: Arrangement, pair: Pair) -> Bool {
+spec fn nudge_helps(puzzle: Puzzle, present: Arrangement, tape: Arrangement, pair: Pair) -> Bool {
   every next: Arrangement {
     not present.becomes([pair], next)
-      or pairs_to_peace(puzzle, next) < pairs_to_peace(puzzle, present)
+      or (keeps_good_tape(puzzle, tape, next)
+        and pairs_to_peace(puzzle, next, tape) < pairs_to_peace(puzzle, present, tape))
   }
 }
 
-spec fn circle_helps(puzzle: Puzzle, present: Arrangement, circle: [Pair]) -> Bool {
+spec fn circle_helps(
+  puzzle: Puzzle,
+  present: Arrangement,
+  tape: Arrangement,
+  circle: [Pair],
+) -> Bool {
   puzzle.cupboard.is_stable(present) and every next: Arrangement {
     not present.becomes(circle, next)
       or (puzzle.cupboard.is_stable(next)
         and favors_one_side(puzzle.cupboard, present, next, circle)
-        and places_to_win(puzzle, next) < places_to_win(puzzle, present))
+        and keeps_good_tape(puzzle, tape, next)
+        and places_to_win(puzzle, next, tape) < places_to_win(puzzle, present, tape))
   }
 }
 
-// Following a nudge gets nearer to peace. Following a circle keeps it, and gets nearer to a win.
-// Peeling moves nothing, and leaves less tape.
-pub spec fn Hint.helps(self, puzzle: Puzzle, present: Arrangement) -> Bool {
+// The lid is taped, and some best win doesn't keep it.
+pub spec fn peel_helps(puzzle: Puzzle, tape: Arrangement, lid: Lid) -> Bool {
+  opaque
+
+  claim if result { tape.container_of(lid) is not none }
+
+  any win in puzzle.peaces {
+    is_best_win(puzzle, tape, win)
+      and any pair in tape.pairs { pair.lid == lid and not win.pairs.has(pair) }
+  }
+}
+
+// Following a nudge gets nearer to peace. Following a circle keeps it, and gets nearer to a best
+// win. Neither moves the good tape. Peeling frees a lid that some best win has elsewhere.
+pub spec fn Hint.helps(self, puzzle: Puzzle, present: Arrangement, tape: Arrangement) -> Bool {
   match self {
-    :nudge(pair) => nudge_helps(puzzle, present, pair)
-    :circle(pairs) => circle_helps(puzzle, present, pairs)
-    :peel(_) => true
+    :nudge(pair) => nudge_helps(puzzle, present, tape, pair)
+    :circle(pairs) => circle_helps(puzzle, present, tape, pairs)
+    :peel(lid) => peel_helps(puzzle, tape, lid)
   }
 }

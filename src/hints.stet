@@ -1,12 +1,12 @@
 // The next step from any arrangement toward a win.
-part good_hints, proofs/hints
+part good_hints, proofs/hints, proofs/tape
 
 import ./arrangement { Arrangement, following, only_the_circle_moves }
 import ./circles {
   begins_with_first_lid, between_is_nearer, circle_to_a_neighbor_is_open, first_circle, is_circle,
   is_neighbor, is_open, lies_between, one_circle_reaches_a_neighbor, some_neighbor_is_on_the_way,
 }
-import ./cupboard { Cupboard, elopes_by_gain, equals_stand_alike }
+import ./cupboard { Cupboard, elopes_by_gain, equals_stand_alike, has_no_ties }
 import ./demands { is_solution }
 import ./kitchenware { Lid, Pair }
 import ./puzzle { Puzzle }
@@ -27,12 +27,17 @@ pub fn Hint.pairs(self) -> List<Pair> {
   }
 }
 
-// Chooses a nudge or a circle, as if there were no tape.
-pub fn next_hint(puzzle: Puzzle, present: Arrangement) -> Hint? {
+// Chooses a nudge or a circle that moves no taped lid that some one best win keeps. Other tape may
+// be in its way. `tape` has just the taped lids, each on its container.
+pub fn next_hint(puzzle: Puzzle, present: Arrangement, tape: Arrangement = Arrangement()) -> Hint? {
   proved require every held in present.pairs { puzzle.cupboard.fits(held) }
+  proved require every held in tape.pairs { present.pairs.has(held) }
   claim never panics
   claim (result is none) == is_solution(puzzle.cupboard, puzzle.demands, present)
-  claim if result is some(hint) { hint.suits(puzzle, present) and hint.helps(puzzle, present) }
+  claim if result is some(hint) {
+    hint.suits(puzzle, present) and hint.helps(puzzle, present, tape)
+  }
+
   claim result is not some(:peel(_))
   claim terminates
 
@@ -42,30 +47,56 @@ pub fn next_hint(puzzle: Puzzle, present: Arrangement) -> Hint? {
   }
 
   if puzzle.is_won_by(present) { return none }
-  if not puzzle.cupboard.is_peaceful(present) { return :nudge(step_toward_peace(puzzle, present)) }
-  :circle(step_toward_win(puzzle, present))
+  if not puzzle.cupboard.is_peaceful(present) {
+    return :nudge(step_toward_peace(puzzle, present, tape))
+  }
+
+  :circle(step_toward_win(puzzle, present, tape))
 }
 
-// Aims for the nearest peace. In a tie it avoids a winning one, so as not to give the answer away.
-fn step_toward_peace(puzzle: Puzzle, present: Arrangement) -> Pair {
+// The wins that keep the most taped lids.
+fn best_wins(puzzle: Puzzle, tape: Arrangement) -> List<Arrangement> {
+  claim never panics
+  claim lists_just(result, puzzle.peaces, peace => is_best_win(puzzle, tape, peace))
+
+  wins = puzzle.peaces.filter(peace => puzzle.is_won_by(peace))
+  fewest = wins.map(win => new_pairs(win, tape).size).min() else panic("a puzzle can be won")
+  prove fewest == fewest_peels(puzzle, tape)
+  wins.filter(win => new_pairs(win, tape).size == fewest)
+}
+
+// The peaces that keep every taped lid that some one best win keeps.
+fn peaces_to_aim_for(puzzle: Puzzle, tape: Arrangement) -> List<Arrangement> {
+  claim never panics
+  claim lists_just(result, puzzle.peaces, peace => keeps_good_tape(puzzle, tape, peace))
+
+  wins = best_wins(puzzle, tape)
+  puzzle.peaces.filter(
+    peace => wins.any(
+      win => tape.pairs.all(pair => peace.pairs.has(pair) or not win.pairs.has(pair))
+    )
+  )
+}
+
+// Aims for the nearest of those peaces. In a tie it avoids a winning one, so as not to give the
+// answer away.
+fn step_toward_peace(puzzle: Puzzle, present: Arrangement, tape: Arrangement) -> Pair {
   proved require every held in present.pairs { puzzle.cupboard.fits(held) }
+  proved require every held in tape.pairs { present.pairs.has(held) }
   proved require not puzzle.cupboard.is_stable(present)
   claim never panics
   claim puzzle.cupboard.fits(result) and not present.pairs.has(result)
-  claim nudge_helps(puzzle, present, result)
+  claim nudge_helps(puzzle, present, tape, result)
 
-  nearest = puzzle.peaces.min_by(peace => (new_pairs(present, peace).size, puzzle.is_won_by(peace)))
-    else panic("a puzzle has a peaceful arrangement")
+  aims = peaces_to_aim_for(puzzle, tape)
+  nearest = aims.min_by(peace => (new_pairs(present, peace).size, puzzle.is_won_by(peace)))
+    else panic("a best win is such a peace")
+  prove puzzle.cupboard.is_stable(nearest)
+  proof peace_has_a_new_pair(puzzle.cupboard, present, nearest)
   pair = new_pairs(present, nearest).first() else panic("no pair that fits can be added to a peace")
 
-  prove every next: Arrangement {
-    if present.becomes([pair], next) {
-      missing_pairs(next, nearest) < missing_pairs(present, nearest)
-    }
-  } by {
-    one_fewer_is_missing(present, next, nearest, pair)
-  }
-
+  prove missing_pairs(present, nearest) == pairs_to_peace(puzzle, present, tape)
+  proof pair_of_the_nearest_peace_helps(puzzle, present, tape, pair, nearest)
   pair
 }
 
@@ -78,26 +109,26 @@ fn new_pairs(from: Arrangement, to: Arrangement) -> List<Pair> {
   to.pairs.difference(from.pairs).keys()
 }
 
-// Returns the gentlest circle that gets closer to the nearest win. In the theory of stable
+// Returns the gentlest circle that gets closer to the nearest best win. In the theory of stable
 // matchings that's a rotation, and proofs/rotations.stet shows that there is one.
-fn step_toward_win(puzzle: Puzzle, present: Arrangement) -> List<Pair> {
+fn step_toward_win(puzzle: Puzzle, present: Arrangement, tape: Arrangement) -> List<Pair> {
+  proved require every held in tape.pairs { present.pairs.has(held) }
   proved require puzzle.cupboard.is_stable(present)
   proved require not is_solution(puzzle.cupboard, puzzle.demands, present)
   claim never panics
   claim is_circle(present, result) and every pair in result { puzzle.cupboard.fits(pair) }
-  claim circle_helps(puzzle, present, result)
+  claim circle_helps(puzzle, present, tape, result)
   claim is_open(puzzle.cupboard, present, result)
 
   cupboard = puzzle.cupboard
-  solutions = puzzle.peaces.filter(peace => puzzle.is_won_by(peace))
-  goal = solutions.min_by(solution => distance(cupboard, present, solution))
+  goal = best_wins(puzzle, tape).min_by(win => distance(cupboard, present, win))
     else panic("a puzzle can be won")
-  prove cupboard.gap(present, goal) == places_to_win(puzzle, present)
+  prove cupboard.gap(present, goal) == places_to_win(puzzle, present, tape)
   helpful = circles_toward(puzzle, present, goal)
   gentlest = helpful.min_by(circle => upheaval(cupboard, present, circle))
     else panic("some rotation leads toward the goal")
-  proof circle_toward_the_nearest_win_helps(puzzle, present, gentlest, goal)
   proof gentlest_circle_is_open(puzzle, present, helpful, gentlest, goal)
+  proof circle_toward_the_nearest_win_helps(puzzle, present, tape, gentlest, goal)
   gentlest
 }
 

@@ -21,6 +21,13 @@ spec fn Game.is_one_move_from(self, before: Game) -> Bool {
     and @moves_made == before.moves_made + 1
 }
 
+// The arrangement has just the taped lids, each on its container.
+spec fn Game.has_tape(self, tape: Arrangement) -> Bool {
+  every pair: Pair {
+    tape.pairs.has(pair) == (@present.pairs.has(pair) and @taped.has(pair.lid))
+  }
+}
+
 spec fn Game.tape_allows(self, next: Arrangement) -> Bool {
   every pair in @present.pairs { not @taped.has(pair.lid) or next.pairs.has(pair) }
 }
@@ -86,7 +93,7 @@ pub spec fn Game.has_peeled(self, before: Game, lid: Lid) -> Bool {
 
 spec fn Game.differs_only_in_tape(self, before: Game) -> Bool {
   identical((@puzzle, @present, @past), (before.puzzle, before.present, before.past))
-    and identical(@hint, before.hint)
+    and identical((@hint, @hinted_tape), (before.hint, before.hinted_tape))
     and @hints_taken == before.hints_taken
     and @moves_made == before.moves_made
 }
@@ -138,22 +145,24 @@ spec fn Game.peels_to_reach(self, goal: Arrangement) -> Int {
   @present.pairs.count(pair => @taped.has(pair.lid) and not goal.pairs.has(pair))
 }
 
-// A hint moves nothing, can be followed, and counts only if it's the first since the last move.
+// A hint moves nothing, goes by the present tape, can be followed, and counts only if it's the
+// first since the last move.
 pub spec fn Game.has_hinted(self, before: Game) -> Bool {
   identical((@puzzle, @present, @past), (before.puzzle, before.present, before.past))
     and identical(@taped, before.taped)
     and (@hint is none) == is_solution(@puzzle.cupboard, @puzzle.demands, @present)
-    and (@hint is none or @can_follow())
+    and (@hint is none or (@can_follow() and @has_tape(@hinted_tape)))
     and @hints_taken == before.hints_taken + Int(before.hint is none and @hint is not none)
     and @moves_made == before.moves_made
 }
 
-pub spec fn Game.can_follow(self) -> Bool {
-  match @hint {
-    some(:nudge(pair)) => @tape_allows_joining([pair])
-    some(:circle(pairs)) => @tape_allows_joining(pairs)
-    some(:peel(lid)) => @taped.has(lid)
-    none => false
+pub spec fn Game.can_follow(self) -> Bool { @hint is some(shown) and @tape_lets_follow(shown) }
+
+spec fn Game.tape_lets_follow(self, hint: Hint) -> Bool {
+  match hint {
+    :nudge(pair) => @tape_allows_joining([pair])
+    :circle(pairs) => @tape_allows_joining(pairs)
+    :peel(lid) => @taped.has(lid)
   }
 }
 

@@ -146,8 +146,9 @@ data Record {
   couples: Set<Couple> = Set(),
   past: List<Set<Couple>> = [],
   taped: Set<Text> = Set(),
-  advice: List<Couple>? = none,  // what a hint has said to join since the last move
-  lid_to_peel: Text? = none,     // if the latest hint since then said to peel one
+  advice: List<Couple>? = none,     // what a hint has said to join since the last move
+  lid_to_peel: Text? = none,        // if the latest hint since then said to peel one
+  advised_tape: Set<Text> = Set(),  // what was taped when that advice was given
   hints: Int = 0,
   moves: Int = 0,
 }
@@ -424,16 +425,24 @@ fn Record.ask(edit self, edit session: Session) -> Move? {
     and next != @couples
     and @outcome(:put(advice)) == next
     and @torn_lid(next) is none
-  if @advice is some(earlier) { expect advice == earlier }
+  if @advice is some(earlier) and @taped == @advised_tape { expect advice == earlier }
   @count_hint()
   @advice = advice
+  @advised_tape = @taped
   @lid_to_peel = none
   move
 }
 
-// A hint may only ask to peel the first lid that's in the way of the hint without tape.
+// A hint may only ask to peel the first lid that's in the way of the step that the peeling leads
+// to.
 fn Record.read_peeling(edit self, session: Session, hint: Str) -> Move {
-  var (record, peeled) = @without_tape(session)
+  var record = copy self, peeled = copy session
+  while peeled.answer("hint").cut_text("\"peel ").1 is some(rest) {
+    lid = rest.cut('"').0
+    expect record.taped.has(lid)
+    record.play(edit peeled, :peel(lid))
+  }
+
   step = record.ask(edit peeled) else panic("peeling won the game")
   next = @outcome(step) else panic("the hint doesn't fit")
   lid = @torn_lid(next) else panic("no tape is in the way")

@@ -7,6 +7,37 @@ proof fn one_fewer_is_missing(from: Arrangement, next: Arrangement, goal: Arrang
   claim missing_pairs(next, goal) < missing_pairs(from, goal)
 }
 
+proof fn peace_has_a_new_pair(cupboard: Cupboard, from: Arrangement, peace: Arrangement) {
+  require every held in from.pairs { cupboard.fits(held) }
+  require not cupboard.is_stable(from), cupboard.is_stable(peace)
+
+  claim any new in peace.pairs { not from.pairs.has(new) }
+}
+
+proof fn pair_of_the_nearest_peace_helps(
+  puzzle: Puzzle,
+  from: Arrangement,
+  tape: Arrangement,
+  pair: Pair,
+  goal: Arrangement,
+) {
+  require every held in tape.pairs { from.pairs.has(held) }
+  require any peace in puzzle.peaces { identical(peace, goal) }
+  require keeps_good_tape(puzzle, tape, goal), goal.pairs.has(pair), not from.pairs.has(pair)
+  require missing_pairs(from, goal) == pairs_to_peace(puzzle, from, tape)
+
+  claim nudge_helps(puzzle, from, tape, pair)
+
+  prove every next: Arrangement {
+    if from.becomes([pair], next) {
+      missing_pairs(next, goal) < missing_pairs(from, goal) and keeps_good_tape(puzzle, tape, next)
+    }
+  } by {
+    one_fewer_is_missing(from, next, goal, pair)
+    prove every held in tape.pairs { next.pairs.has(held) or not goal.pairs.has(held) }
+  }
+}
+
 // Following the circle keeps the peace, and gets nearer to the goal.
 spec fn is_toward(
   cupboard: Cupboard,
@@ -84,17 +115,21 @@ proof fn circle_of_a_neighbor_is_toward(
 proof fn circle_toward_the_nearest_win_helps(
   puzzle: Puzzle,
   from: Arrangement,
+  tape: Arrangement,
   circle: [Pair],
   goal: Arrangement,
 ) {
+  require every held in tape.pairs { from.pairs.has(held) }
+  require lies_between(puzzle.cupboard, from, from.imagined_after(circle), goal)
   require puzzle.cupboard.is_stable(from),
     is_circle(from, circle),
     is_toward(puzzle.cupboard, from, circle, goal)
   require any peace in puzzle.peaces { identical(peace, goal) }
-  require is_solution(puzzle.cupboard, puzzle.demands, goal)
-  require puzzle.cupboard.gap(from, goal) == places_to_win(puzzle, from)
+  require is_best_win(puzzle, tape, goal)
+  require puzzle.cupboard.gap(from, goal) == places_to_win(puzzle, from, tape)
 
-  claim circle_helps(puzzle, from, circle) and every pair in circle { puzzle.cupboard.fits(pair) }
+  claim circle_helps(puzzle, from, tape, circle)
+    and every pair in circle { puzzle.cupboard.fits(pair) }
 
   only_the_circle_moves(from, circle)
   prove puzzle.cupboard.is_stable(from.imagined_after(circle))
@@ -102,6 +137,35 @@ proof fn circle_toward_the_nearest_win_helps(
     if from.becomes(circle, next) { favors_one_side(puzzle.cupboard, from, next, circle) }
   } by {
     one_side_gains(puzzle.cupboard, from, next, circle)
+  }
+
+  shared_pairs_stay(puzzle.cupboard, from, from.imagined_after(circle), goal)
+  prove every next: Arrangement {
+    if from.becomes(circle, next) { keeps_good_tape(puzzle, tape, next) }
+  } by {
+    prove every held in tape.pairs { next.pairs.has(held) or not goal.pairs.has(held) }
+  }
+}
+
+// A lid that has the same container in two peaces has it in any peace between them.
+proof fn shared_pairs_stay(
+  cupboard: Cupboard,
+  from: Arrangement,
+  middle: Arrangement,
+  to: Arrangement,
+) {
+  require cupboard.is_stable(from), cupboard.is_stable(middle)
+  require lies_between(cupboard, from, middle, to)
+
+  claim every held in from.pairs { middle.pairs.has(held) or not to.pairs.has(held) }
+
+  same_things_are_single(cupboard, from, middle)
+  prove every held in from.pairs {
+    every new in middle.pairs {
+      if to.pairs.has(held) and held.lid == new.lid { held == new }
+    }
+  } by {
+    has_no_ties(cupboard, held, new)
   }
 }
 
@@ -178,6 +242,7 @@ proof fn gentlest_circle_is_open(
   }
 
   claim is_open(puzzle.cupboard, from, gentlest)
+  claim lies_between(puzzle.cupboard, from, from.imagined_after(gentlest), goal)
 
   cupboard = puzzle.cupboard
   next = from.imagined_after(gentlest)
@@ -185,6 +250,7 @@ proof fn gentlest_circle_is_open(
   if puzzle.peaces.first_where(
     peace => is_nearer_neighbor(cupboard, from, peace, goal)
       and lies_between(cupboard, from, peace, next)
+      and lies_between(cupboard, from, peace, goal)
   ) is some(neighbor) {
     if helpful.first_where(circle => from.becomes(circle, neighbor)) is some(circle) {
       equals_stand_alike(cupboard, neighbor, from.imagined_after(circle), from)
@@ -193,6 +259,7 @@ proof fn gentlest_circle_is_open(
     prove cupboard.gap(from, next) <= cupboard.gap(from, neighbor)
     between_is_nearer(cupboard, from, neighbor, next)
     circle_to_a_neighbor_is_open(cupboard, from, gentlest, neighbor)
+    equals_stand_alike(cupboard, neighbor, next, from)
   }
 }
 
@@ -210,6 +277,7 @@ proof fn some_neighbor_is_on_both_ways(
   claim any peace in puzzle.peaces {
     is_nearer_neighbor(puzzle.cupboard, from, peace, goal)
       and lies_between(puzzle.cupboard, from, peace, next)
+      and lies_between(puzzle.cupboard, from, peace, goal)
   }
 
   cupboard = puzzle.cupboard
