@@ -16,7 +16,19 @@ done
 grep -qxF 'TAPED DOWN: amber, bamboo, cork, dented, elastic, foil, glass, hinged, iron' out
 grep -qF 'YOU WIN' out || { echo "tape stopped the hints"; exit 1; }
 
-# In a cupboard with 75 peaces, 2,000 circles are each one move, and each keeps the peace.
+# In a cupboard with 75 peaces, they never ask to peel a lid that's taped where a win has it.
+"$PROGRAM" --level 6 --seed 1912 < in | grep -A9 '^LIDS' | tail -n 9 |
+  sed 's/^  \(.\).*\[\(.\).*/\1 \2/' > win
+[ "$(grep -cx '. .' win)" = 9 ]
+while read -r lid container; do
+  { echo 'propose containers'; echo "$lid $container"; echo "tape $lid"; cat in; } |
+    "$PROGRAM" --level 6 --seed 1912 > out
+  grep -qF 'TAPED DOWN' out
+  grep -qF 'YOU WIN' out
+  if grep -qF 'peel its tape' out; then echo "a hint doubted the tape on $lid"; exit 1; fi
+done < win
+
+# In that cupboard, 2,000 circles are each one move, and each keeps the peace.
 { echo 'propose lids'; yes 'circle 1' | head -n 2000; } | "$PROGRAM" --level 6 --seed 1912 > out
 grep -qF 'moves 2001, par 4' out
 [ "$(grep -c ELOPING out)" = 1 ] || { echo "a circle broke the peace"; exit 1; }
