@@ -71,11 +71,15 @@ fn peaces_to_aim_for(puzzle: Puzzle, tape: Arrangement) -> List<Arrangement> {
   claim lists_just(result, puzzle.peaces, peace => keeps_good_tape(puzzle, tape, peace))
 
   wins = best_wins(puzzle, tape)
-  puzzle.peaces.filter(
-    peace => wins.any(
-      win => tape.pairs.all(pair => peace.pairs.has(pair) or not win.pairs.has(pair))
-    )
-  )
+  prove every peace in puzzle.peaces {
+    wins.any(win => keeps_as_much(tape, peace, win)) == keeps_good_tape(puzzle, tape, peace)
+  }
+
+  puzzle.peaces.filter(peace => wins.any(win => keeps_as_much(tape, peace, win)))
+}
+
+fn keeps_as_much(tape: Arrangement, peace: Arrangement, win: Arrangement) -> Bool {
+  tape.pairs.all(pair => peace.pairs.has(pair) or not win.pairs.has(pair))
 }
 
 // Aims for the nearest of those peaces. In a tie it avoids a winning one, so as not to give the
@@ -88,8 +92,9 @@ fn step_toward_peace(puzzle: Puzzle, present: Arrangement, tape: Arrangement) ->
   claim puzzle.cupboard.fits(result) and not present.pairs.has(result)
   claim nudge_helps(puzzle, present, tape, result)
 
-  aims = peaces_to_aim_for(puzzle, tape)
-  nearest = aims.min_by(peace => (new_pairs(present, peace).size, puzzle.is_won_by(peace)))
+  proof a_best_win_keeps_good_tape(puzzle, tape)
+  nearest = peaces_to_aim_for(puzzle, tape)
+      .min_by(peace => (new_pairs(present, peace).size, puzzle.is_won_by(peace)))
     else panic("a best win is such a peace")
   prove puzzle.cupboard.is_stable(nearest)
   proof peace_has_a_new_pair(puzzle.cupboard, present, nearest)

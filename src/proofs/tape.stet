@@ -1,6 +1,15 @@
 // Why hints peel no more than a best win needs.
 part of hints
 
+proof fn a_best_win_keeps_good_tape(puzzle: Puzzle, tape: Arrangement) {
+  claim any peace in puzzle.peaces { keeps_good_tape(puzzle, tape, peace) }
+
+  prove any win in puzzle.peaces { is_best_win(puzzle, tape, win) }
+  prove every win in puzzle.peaces {
+    if is_best_win(puzzle, tape, win) { keeps_good_tape(puzzle, tape, win) }
+  }
+}
+
 // The order in which the taped lids were put on makes no difference.
 pub proof fn same_tape_same_aims(
   puzzle: Puzzle,
@@ -22,7 +31,22 @@ pub proof fn same_tape_same_aims(
   prove fewest_peels(puzzle, a) == fewest_peels(puzzle, b)
   prove every peace in puzzle.peaces {
     keeps_good_tape(puzzle, a, peace) == keeps_good_tape(puzzle, b, peace)
+  } by {
+    good_tape_carries_over(puzzle, a, b, peace)
+    good_tape_carries_over(puzzle, b, a, peace)
   }
+}
+
+proof fn good_tape_carries_over(
+  puzzle: Puzzle,
+  a: Arrangement,
+  b: Arrangement,
+  peace: Arrangement,
+) {
+  require every pair in b.pairs { a.pairs.has(pair) }
+  require every win in puzzle.peaces { is_best_win(puzzle, a, win) == is_best_win(puzzle, b, win) }
+
+  claim if keeps_good_tape(puzzle, a, peace) { keeps_good_tape(puzzle, b, peace) }
 }
 
 // If each pair that's missing in one case is missing in the other, then no more are.
