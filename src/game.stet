@@ -321,6 +321,7 @@ pub fn follow_hints_to_the_end(edit game: Game) {
   spec var tape = first_tape
   proof fewest_peels_are_needed(start, first_tape)
   while not game.is_won() {
+    // `tape` is what's still taped down. Each lid that's been peeled was one that had to be.
     invariant identical(game.puzzle, start.puzzle) and game.has_tape(tape)
     invariant start.taped.size - game.taped.size + fewest_peels(start.puzzle, tape)
       <= fewest_peels(start.puzzle, first_tape)

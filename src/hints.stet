@@ -96,7 +96,6 @@ fn step_toward_peace(puzzle: Puzzle, present: Arrangement, tape: Arrangement) ->
   nearest = peaces_to_aim_for(puzzle, tape)
       .min_by(peace => (new_pairs(present, peace).size, puzzle.is_won_by(peace)))
     else panic("a best win is such a peace")
-  prove puzzle.cupboard.is_stable(nearest)
   proof peace_has_a_new_pair(puzzle.cupboard, present, nearest)
   pair = new_pairs(present, nearest).first() else panic("no pair that fits can be added to a peace")
 
@@ -128,7 +127,6 @@ fn step_toward_win(puzzle: Puzzle, present: Arrangement, tape: Arrangement) -> L
   cupboard = puzzle.cupboard
   goal = best_wins(puzzle, tape).min_by(win => distance(cupboard, present, win))
     else panic("a puzzle can be won")
-  prove cupboard.gap(present, goal) == places_to_win(puzzle, present, tape)
   helpful = circles_toward(puzzle, present, goal)
   gentlest = helpful.min_by(circle => upheaval(cupboard, present, circle))
     else panic("some rotation leads toward the goal")

@@ -136,6 +136,7 @@ fn Session.deal(edit self, level: Level) {
 
   var steps = 1
   loop {
+    // Only repeats have been skipped.
     invariant steps >= 1
       and every step in 1..steps { Puzzle.deal(level, @seed +% step).repeats(@game.puzzle) }
 

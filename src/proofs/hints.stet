@@ -139,6 +139,7 @@ proof fn circle_toward_the_nearest_win_helps(
     one_side_gains(puzzle.cupboard, from, next, circle)
   }
 
+  // The circle stays on the way to the goal, so it moves no taped lid that the goal keeps.
   shared_pairs_stay(puzzle.cupboard, from, from.imagined_after(circle), goal)
   prove every next: Arrangement {
     if from.becomes(circle, next) { keeps_good_tape(puzzle, tape, next) }

@@ -5,9 +5,6 @@ proof fn a_best_win_keeps_good_tape(puzzle: Puzzle, tape: Arrangement) {
   claim any peace in puzzle.peaces { keeps_good_tape(puzzle, tape, peace) }
 
   prove any win in puzzle.peaces { is_best_win(puzzle, tape, win) }
-  prove every win in puzzle.peaces {
-    if is_best_win(puzzle, tape, win) { keeps_good_tape(puzzle, tape, win) }
-  }
 }
 
 // The order in which the taped lids were put on makes no difference.
@@ -28,7 +25,6 @@ pub proof fn same_tape_same_aims(
     no_more_are_missing(peace, b, peace, a)
   }
 
-  prove fewest_peels(puzzle, a) == fewest_peels(puzzle, b)
   prove every peace in puzzle.peaces {
     keeps_good_tape(puzzle, a, peace) == keeps_good_tape(puzzle, b, peace)
   } by {
