@@ -60,7 +60,7 @@ A peace is an arrangement in which nobody would elope.
 *Moves*
 - The move that was read is the move that's made, and a line that's refused changes nothing. A pairing that fits is refused only if it would move a taped lid.
 - Each move that changes something counts one. `undo` takes back just the last such move, and doesn't lower the count of moves or of hints.
-- No line ends the game unless it's `quit` or `exit`. This proof begins with the text that you typed.
+- No line ends the game unless it's `quit` or `exit`, once it's been put in lower case and its commas made spaces.
 - Only `new` and `next` change the cupboard. They deal the level asked for, and start both counts at 0. They take the first later seed whose deal differs from the one that you're leaving, in its lids, containers, rankings or demands. The game's level and seed are always those that dealt its cupboard.
 
 *Tape*
@@ -82,7 +82,7 @@ A peace is an arrangement in which nobody would elope.
 - If tape is in the way of that pair or circle, the hint is instead to peel a lid that it would move, and that some best win doesn't keep. If some win keeps all of your tape, you're never asked to peel.
 - If you keep following the hints, and peel when they say so, you win, from any point in any game. No win could have been reached with fewer lids peeled.
 
-The other proofs begin once a line has been read as a command, and all stop before the answer is put into words. They suppose that the game doesn't crash or run out of memory, and that you take fewer than 2^63 hints and 2^63 moves.
+Apart from the one about `quit` and `exit`, these proofs begin once a line has been read as a command. They all stop before the answer is put into words. They suppose that the game doesn't crash or run out of memory, and that you take fewer than 2^63 hints and 2^63 moves.
 
 **Checked on every deal.** The dealer throws away cupboards until one passes, and it's proved that any which passes has all of these:
 - It can be won, by just one or two arrangements.
