@@ -1,186 +1,5 @@
-// Whole sittings, in the owner's words. A line that starts with ">" is typed. A screen's two tables
-// are cut down to the lids' partners, from the top.
-import ./commands
-import ./transcripts/replay { expect_transcript }
-
-test "the help explains par and each command" {
-  expect commands.help == """
-    Pair the lids with containers so that nobody elopes and the cook is satisfied.
-    A lid and a container elope if each ranks the other ahead of its [partner].
-    Anything that's single will take whatever fits. Something may be left over.
-    Par is the fewest moves that win by "propose" and "circle" alone.
-
-      amber soup     put a lid on a container, leaving their old partners single
-      a s, c j       the same, by first letters, and several at once
-      swap a c f     each lid takes the next one's container, in a circle
-      lift amber     take a lid off
-      tape amber     keep a lid where it is, until you "peel amber"
-      clear          take all the lids off, unless they're taped
-      propose lids   make the peace that's best for the lids, or for the containers
-      circles        list the circles of exchanges that keep the peace
-      circle 2       take one of them
-      undo           take back a move
-      hint           show a step toward peace, or from there, a circle of exchanges
-      follow         do what the hint said
-      look           show the cupboard again
-      next           go on to the next level
-      new, new 3     open another cupboard, at this level or any from 1 to 6
-      help, quit
-    """
-}
-
-test "a hint has its number, and outlasts what moves nothing" {
-  expect_transcript(:office, """
-    > look
-    == Level 3: The Office Kitchen (seed 1) == moves 0, par 3
-    LIDS
-      [ ] Keep the soup tub covered by something leakproof.
-      [ ] Give the rice pan one of its top 2. It's been burned before.
-    ELOPING: everyone is single, so any two that fit would run off together.
-    > propose c
-    == Level 3: The Office Kitchen (seed 1) == moves 1, par 3
-    LIDS [pie] [soup] [tea] [mystery] [rice]
-      [ ] Keep the soup tub covered by something leakproof.
-      [x] Give the rice pan one of its top 2. It's been burned before.
-    PEACE: nobody would elope. But the cook is still tapping a spoon.
-    > hint
-    HINT: a circle of exchanges (circle 1)
-      amber   takes the mystery pot  from hinged
-      hinged  takes the pie dish     from amber
-    The lids move up, the containers make do, and still nobody elopes.
-    Type "follow", or "swap amber hinged".
-    > circles
-    CIRCLES that keep the peace
-      1. The lids move up:
-         amber to mystery, hinged to pie
-    Take one by its number, as in "circle 1".
-    > propose c
-    == Level 3: The Office Kitchen (seed 1) == moves 1, par 3
-    LIDS [pie] [soup] [tea] [mystery] [rice]
-      [ ] Keep the soup tub covered by something leakproof.
-      [x] Give the rice pan one of its top 2. It's been burned before.
-    PEACE: nobody would elope. But the cook is still tapping a spoon.
-    > follow
-    == Level 3: The Office Kitchen (seed 1) == moves 2, par 3
-    LIDS [mystery] [soup] [tea] [pie] [rice]
-      [ ] Keep the soup tub covered by something leakproof.
-      [x] Give the rice pan one of its top 2. It's been burned before.
-    PEACE: nobody would elope. But the cook is still tapping a spoon.
-    > circle 2
-    == Level 3: The Office Kitchen (seed 1) == moves 3, par 3
-    LIDS [pie] [soup] [tea] [mystery] [rice]
-      [ ] Keep the soup tub covered by something leakproof.
-      [x] Give the rice pan one of its top 2. It's been burned before.
-    PEACE: nobody would elope. But the cook is still tapping a spoon.
-    > undo
-    == Level 3: The Office Kitchen (seed 1) == moves 3, par 3
-    LIDS [mystery] [soup] [tea] [pie] [rice]
-      [ ] Keep the soup tub covered by something leakproof.
-      [x] Give the rice pan one of its top 2. It's been burned before.
-    PEACE: nobody would elope. But the cook is still tapping a spoon.
-    > hint
-    HINT: a circle of exchanges (circle 1)
-      foil    takes the rice pan  from iron
-      iron    takes the pie dish  from hinged
-      hinged  takes the soup tub  from foil
-      meets: Keep the soup tub covered by something leakproof.
-    The lids move up, the containers make do, and still nobody elopes.
-    Type "follow", or "swap foil iron hinged".
-    > circle 1
-    == Level 3: The Office Kitchen (seed 1) == moves 4, par 3
-    LIDS [mystery] [rice] [tea] [soup] [pie]
-      [x] Keep the soup tub covered by something leakproof.
-      [x] Give the rice pan one of its top 2. It's been burned before.
-    YOU WIN, with 2 hints! Nobody wants a divorce, and dinner is served.
-    That took 4 moves: 1 over par.
-    Type "next" for The Family Cupboard.
-    > follow
-    Ask for a "hint" first.
-    """)
-}
-
-test "working it out by hand beats par, and the next deal starts at 0" {
-  expect_transcript(:newlyweds, """
-    > look
-    == Level 2: The Newlyweds' Drawer (seed 1) == moves 0, par 2
-    LIDS
-      [ ] Keep the jam jar covered by something clear.
-      [ ] Give the iron lid one of its top 3. It holds a heavy grudge.
-    ELOPING: everyone is single, so any two that fit would run off together.
-    > d n, e j, h s, i p
-    == Level 2: The Newlyweds' Drawer (seed 1) == moves 1, par 2
-    LIDS [noodle] [jam] [soup] [pie]
-      [x] Keep the jam jar covered by something clear.
-      [x] Give the iron lid one of its top 3. It holds a heavy grudge.
-    YOU WIN, with no hints! Nobody wants a divorce, and dinner is served.
-    That took 1 move: 1 under par.
-    Type "next" for The Office Kitchen.
-    > next
-    == Level 3: The Office Kitchen (seed 2) == moves 0, par 4
-    LIDS
-      [ ] Keep the rice pan covered by something heatproof.
-      [ ] Give the amber lid one of its top 3. It has served since 1974.
-    ELOPING: everyone is single, so any two that fit would run off together.
-    """)
-}
-
-test "a proposal ends a hint, and can be undone" {
-  expect_transcript(:student, """
-    > look
-    == Level 1: The Student Shelf (seed 1) == moves 0, par 2
-    LIDS
-      [ ] Keep the rice pan covered by something heatproof.
-    ELOPING: everyone is single, so any two that fit would run off together.
-    > b r
-    == Level 1: The Student Shelf (seed 1) == moves 1, par 2
-    LIDS [rice]
-      [ ] Keep the rice pan covered by something heatproof.
-    ELOPING, since both would be happier
-      bamboo would steam off with lunch or soup.
-      elastic would twang away with lunch or soup.
-      iron would clank off with lunch or soup.
-    > hint
-    HINT: make peace first. Try the elastic lid on the lunch box.
-    Type "follow", or "elastic lunch".
-    > propose l
-    == Level 1: The Student Shelf (seed 1) == moves 2, par 2
-    LIDS [soup] [rice] [lunch]
-      [ ] Keep the rice pan covered by something heatproof.
-    PEACE: nobody would elope. But the cook is still tapping a spoon.
-    > follow
-    Ask for a "hint" first.
-    > undo
-    == Level 1: The Student Shelf (seed 1) == moves 2, par 2
-    LIDS [rice]
-      [ ] Keep the rice pan covered by something heatproof.
-    ELOPING, since both would be happier
-      bamboo would steam off with lunch or soup.
-      elastic would twang away with lunch or soup.
-      iron would clank off with lunch or soup.
-    > circles
-    Make peace first, by hand or by "propose lids".
-    """)
-}
-
-test "new skips a seed that would deal the same cupboard" {
-  expect_transcript(
-    :student,
-    """
-      > new
-      == Level 1: The Student Shelf (seed 11066) == moves 0, par 2
-      LIDS
-        [ ] Keep the pie dish covered by something clear.
-      ELOPING: everyone is single, so any two that fit would run off together.
-      > new 2
-      == Level 2: The Newlyweds' Drawer (seed 11067) == moves 0, par 2
-      LIDS
-        [ ] Keep the rice pan covered by something heatproof.
-        [x] Keep the dented lid off the mystery pot. That's how it got the dent.
-      ELOPING: everyone is single, so any two that fit would run off together.
-      """,
-    seed: 11064,
-  )
-}
+// Sittings in which hints go round tape, or ask for it to be peeled.
+import ./replay { expect_transcript }
 
 test "before there's peace, hints go round a lid that's taped in the right place" {
   expect_transcript(:student, """
