@@ -1,5 +1,6 @@
 // These tests run the real main on a simulated machine.
 import server/scenarios { run_command }
+import ./commands
 
 fn with_game(scene: fn()) { scenarios.run(main, autostart: false, scene) }
 
@@ -7,7 +8,9 @@ test "the game starts at level 1, and ends with its input" with scenarios {
   with_game(() => {
     run = run_command("", input: "")
     expect run.exit_code == 0 and run.stderr == ""
-    expect run.stdout.contains("== Level 1: The Student Shelf (seed ")
+    expect run.stdout.starts_with(
+      "THE LIDS WANT A DIVORCE\n\n{commands.help}\n\n== Level 1: The Student Shelf (seed "
+    )
   })
 }
 
@@ -27,6 +30,9 @@ test "a wrong option exits with 2" with scenarios {
     for options in ["--level 0", "--level 7", "--seed soup"] {
       expect run_command(options).exit_code == 2
     }
+
+    run = run_command("--level 7")
+    expect run.stdout == "" and run.stderr == "lids: --level must be 1 to 6 (see --help)\n"
   })
 }
 

@@ -108,3 +108,41 @@ test "a proposal ends a hint, and can be undone" {
     Make peace first, by hand or by "propose lids".
     """)
 }
+
+test "a hint's tie between two circles doesn't go by the list" {
+  expect_transcript(
+    :office,
+    """
+      > propose lids
+      == Level 3: The Office Kitchen (seed 14) == moves 1, par 3
+      LIDS [kimchi] [noodle] [pie] [soup] [lunch]
+        [x] Keep the lunch box covered by something leakproof.
+        [ ] Give the noodle bowl one of its top 2. It's been strung along.
+      PEACE: nobody would elope. But the cook is still tapping a spoon.
+      > circles
+      CIRCLES that keep the peace
+        1. The containers move up:
+           amber to soup, foil to kimchi
+        2. The containers move up:
+           bamboo to lunch, hinged to noodle
+           breaks: Keep the lunch box covered by something leakproof.
+           meets: Give the noodle bowl one of its top 2.
+      Take one by its number, as in "circle 1".
+      > hint
+      HINT: a circle of exchanges (circle 2)
+        bamboo  takes the lunch box    from hinged
+        hinged  takes the noodle bowl  from bamboo
+        breaks: Keep the lunch box covered by something leakproof.
+        meets: Give the noodle bowl one of its top 2.
+      The containers move up, the lids make do, and still nobody elopes.
+      Type "follow", or "swap bamboo hinged".
+      > follow
+      == Level 3: The Office Kitchen (seed 14) == moves 2, par 3
+      LIDS [kimchi] [lunch] [pie] [soup] [noodle]
+        [ ] Keep the lunch box covered by something leakproof.
+        [x] Give the noodle bowl one of its top 2. It's been strung along.
+      PEACE: nobody would elope. But the cook is still tapping a spoon.
+      """,
+    seed: 14,
+  )
+}

@@ -456,3 +456,60 @@ test "hints don't ask to peel until the tape is in the way" {
     Type "next" for The Newlyweds' Drawer.
     """)
 }
+
+test "a hint outlasts tape, and one to peel ends when the tape is off" {
+  expect_transcript(:student, """
+    > propose lids
+    == Level 1: The Student Shelf (seed 1) == moves 1, par 2
+    LIDS [soup] [rice] [lunch]
+      [ ] Keep the rice pan covered by something heatproof.
+    PEACE: nobody would elope. But the cook is still tapping a spoon.
+    > hint
+    HINT: a circle of exchanges (circle 1)
+      bamboo   takes the lunch box  from iron
+      iron     takes the rice pan   from elastic
+      elastic  takes the soup tub   from bamboo
+      meets: Keep the rice pan covered by something heatproof.
+    The containers move up, the lids make do, and still nobody elopes.
+    Type "follow", or "swap bamboo iron elastic".
+    > tape elastic
+    == Level 1: The Student Shelf (seed 1) == moves 1, par 2
+    LIDS [soup] [rice] [lunch]
+    TAPED DOWN: elastic
+      [ ] Keep the rice pan covered by something heatproof.
+    PEACE: nobody would elope. But the cook is still tapping a spoon.
+    > follow
+    The elastic lid is taped down.
+    > hint
+    HINT: the next step would move the elastic lid, so peel its tape off first.
+    Type "follow", or "peel elastic".
+    > peel elastic
+    == Level 1: The Student Shelf (seed 1) == moves 1, par 2
+    LIDS [soup] [rice] [lunch]
+      [ ] Keep the rice pan covered by something heatproof.
+    PEACE: nobody would elope. But the cook is still tapping a spoon.
+    > follow
+    Ask for a "hint" first.
+    > hint
+    HINT: a circle of exchanges (circle 1)
+      bamboo   takes the lunch box  from iron
+      iron     takes the rice pan   from elastic
+      elastic  takes the soup tub   from bamboo
+      meets: Keep the rice pan covered by something heatproof.
+    The containers move up, the lids make do, and still nobody elopes.
+    Type "follow", or "swap bamboo iron elastic".
+    > follow
+    == Level 1: The Student Shelf (seed 1) == moves 2, par 2
+    LIDS [lunch] [soup] [rice]
+      [x] Keep the rice pan covered by something heatproof.
+    YOU WIN, with 1 hint! Nobody wants a divorce, and dinner is served.
+    That took 2 moves: par.
+    Type "next" for The Newlyweds' Drawer.
+    > hint
+    You've already won. Don't touch anything.
+    > follow
+    Ask for a "hint" first.
+    > quit
+    You close the cupboard. Not a rattle.
+    """)
+}

@@ -12,6 +12,7 @@ fn shortened(answer: Str) -> Text {
 
 pub fn expect_transcript(level: Level, transcript: Str, seed: Int = 1) {
   var session = Session(level, seed)
-  typed = transcript.lines().filter_map(line => line.strip_prefix("> "))
-  expect typed.map(line => "> {line}\n{shortened(session.answer(line))}").join("\n") == transcript
+  prompts = transcript.lines().filter(line => line.starts_with(">"))
+  answered = prompts.map(line => "{line}\n{shortened(session.answer(line[1..].trim_prefix(" ")))}")
+  expect answered.join("\n") == transcript
 }
