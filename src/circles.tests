@@ -1,5 +1,5 @@
 import ./arrangement { exchanged }
-import ./fixtures { Pick, love_triangle, pairs, random_cupboard }
+import ./fixtures { Pick, lid_place, love_triangle, pairs, random_cupboard }
 import ./levels { Level }
 import ./puzzle { Puzzle }
 import ./search { peaceful_arrangements }
@@ -18,11 +18,6 @@ test "the circle in which the lids move up comes first" {
     pairs([(:amber, :jam), (:foil, :pie), (:bamboo, :soup)]),
     pairs([(:amber, :pie), (:bamboo, :jam), (:foil, :soup)]),
   ]
-}
-
-fn place(cupboard: Cupboard, lid: Lid, arrangement: Arrangement) -> Int {
-  ranking = cupboard.lids.get(lid) else panic("the lid is in the cupboard")
-  ranking.find_where(choice => arrangement.container_of(lid) == choice) else ranking.size
 }
 
 // Every circle that fits and begins with these pairs' lids, with its alphabetically first in front.
@@ -51,12 +46,14 @@ fn slow_open_circles(
       next = present.after(circle)
       if not cupboard.is_peaceful(next) { continue }
       between = peaces.count(third => cupboard.lids.all((lid, _) => {
-        there = place(cupboard, lid, third)
-        (there - place(cupboard, lid, present)) * (there - place(cupboard, lid, next)) <= 0
+        there = lid_place(cupboard, lid, third)
+        (there - lid_place(cupboard, lid, present)) * (there - lid_place(cupboard, lid, next)) <= 0
       }))
 
       if between > 2 { continue }
-      if circle.all(pair => place(cupboard, pair.lid, next) < place(cupboard, pair.lid, present)) {
+      if circle.all(
+        pair => lid_place(cupboard, pair.lid, next) < lid_place(cupboard, pair.lid, present)
+      ) {
         up.push(circle)
       } else {
         down.push(circle)

@@ -2,6 +2,7 @@
 import random
 import ./arrangement { Arrangement }
 import ./cupboard { Cupboard }
+import ./game { Game }
 import ./kitchenware { Container, Lid, Pair }
 import ./puzzle { Puzzle }
 
@@ -66,4 +67,26 @@ pub fn random_cupboard(seed: Int, misfits: [(Pick, Pick)]) -> Cupboard {
 // The love triangle, with a demand that only the compromise meets.
 pub fn soup_puzzle() -> Puzzle {
   Puzzle.of(love_triangle(), [:covered(:soup, :leakproof)]) else panic("the compromise wins")
+}
+
+// A game of the soup puzzle, in which one move has made this arrangement.
+pub fn game_at(arrangement: Arrangement) -> Game {
+  var game = Game(soup_puzzle())
+  game.put(arrangement.pairs.keys())
+  game
+}
+
+pub fn fitting_pairs(cupboard: Cupboard) -> List<Pair> {
+  kitchenware.all_pairs().filter(pair => cupboard.fits(pair))
+}
+
+// A partner's place in a ranking, from 0. Being single comes last. The slow models use this in
+// place of the game's own `regret_of`, which they check.
+pub fn place<T: Equal + Copy>(ranking: [T], partner: T?) -> Int {
+  ranking.find_where(choice => partner == choice) else ranking.size
+}
+
+pub fn lid_place(cupboard: Cupboard, lid: Lid, arrangement: Arrangement) -> Int {
+  ranking = cupboard.lids.get(lid) else panic("the lid is in the cupboard")
+  place(ranking, arrangement.container_of(lid))
 }

@@ -1,12 +1,9 @@
 import random { Rng }
-import ./fixtures { arranged, best_for_lids, compromise, pairs, soup_puzzle, spare_lid }
-import ./levels { Level }
-
-fn peaceful_game() -> Game {
-  var game = Game(soup_puzzle())
-  game.put(best_for_lids().pairs.keys())
-  game
+import ./fixtures {
+  arranged, best_for_lids, compromise, fitting_pairs, game_at, lid_place, pairs, soup_puzzle,
+  spare_lid,
 }
+import ./levels { Level }
 
 test "one bad pair refuses the whole move" {
   var game = Game(Puzzle.of(spare_lid(), []) else panic("there are no demands"))
@@ -21,7 +18,7 @@ test "one bad pair refuses the whole move" {
 }
 
 test "an exchange is one move, and can win" {
-  var game = peaceful_game()
+  var game = game_at(best_for_lids())
   game.exchange([:amber, :bamboo, :foil])
   expect game.present == compromise() and game.is_won()
   game.undo()
@@ -29,7 +26,7 @@ test "an exchange is one move, and can win" {
 }
 
 test "an exchange takes different lids, each on a container" {
-  var game = peaceful_game()
+  var game = game_at(best_for_lids())
   game.lift(:foil)
   expect game.exchange([:amber, :foil]) fails :loose_lid(:foil)
   expect game.exchange([:amber, :iron]) fails :no_such_lid(:iron)
@@ -38,7 +35,7 @@ test "an exchange takes different lids, each on a container" {
 }
 
 test "undo goes back to the start, and skips moves that changed nothing" {
-  var game = peaceful_game()
+  var game = game_at(best_for_lids())
   game.put(pairs([(:amber, :jam)]))
   game.clear()
   expect game.present == Arrangement()
@@ -49,7 +46,7 @@ test "undo goes back to the start, and skips moves that changed nothing" {
 }
 
 test "a proposal is one move from any arrangement, or none if it changes nothing" {
-  var game = peaceful_game()
+  var game = game_at(best_for_lids())
   game.ask_for_hint()
   game.propose(:lids)
   expect game.past.size == 1 and game.hint is not none
@@ -61,7 +58,7 @@ test "a proposal is one move from any arrangement, or none if it changes nothing
 }
 
 test "a circle is one move, even after a win" {
-  var game = peaceful_game()
+  var game = game_at(best_for_lids())
   game.take_circle(1)
   expect game.is_won() and game.hints_taken == 0
   game.take_circle(2)
@@ -71,7 +68,7 @@ test "a circle is one move, even after a win" {
 }
 
 test "a hint counts once, and can be followed" {
-  var game = peaceful_game()
+  var game = game_at(best_for_lids())
   game.ask_for_hint()
   game.ask_for_hint()
   game.follow_hint()
@@ -80,7 +77,7 @@ test "a hint counts once, and can be followed" {
 }
 
 test "a hint can't be followed once the lids have moved" {
-  var game = peaceful_game()
+  var game = game_at(best_for_lids())
   game.ask_for_hint()
   if each(true, false) { game.lift(:amber) } else { game.undo() }
   expect game.follow_hint() fails :no_hint_to_follow
@@ -98,7 +95,7 @@ test "each new hint counts, and undo doesn't give one back" {
 }
 
 test "no move takes a taped lid off its container, until it's peeled" {
-  var game = peaceful_game()
+  var game = game_at(best_for_lids())
   game.ask_for_hint()
   game.tape(:foil)
   game.tape(:bamboo)
@@ -119,7 +116,7 @@ test "no move takes a taped lid off its container, until it's peeled" {
 }
 
 test "clear leaves the taped lids, and undo leaves the tape" {
-  var game = peaceful_game()
+  var game = game_at(best_for_lids())
   game.tape(:amber)
   game.tape(:foil)
   game.clear()
@@ -130,7 +127,7 @@ test "clear leaves the taped lids, and undo leaves the tape" {
 }
 
 test "the other refusals come before the tape's" {
-  var game = peaceful_game()
+  var game = game_at(best_for_lids())
   game.tape(:amber)
   expect game.take_circle(2) fails :no_such_circle
   expect game.exchange([:amber, :bamboo, :amber]) fails :repeated_lid(:amber)
@@ -176,11 +173,13 @@ test "hints win from a muddle, whatever is taped" (tried: List<(Pair, Bool)>) {
 // Puts on some of a peace, and a few other lids, and tapes down some of each.
 fn taped_muddle(puzzle: Puzzle, edit rng: Rng) -> Game {
   var game = Game(puzzle)
-  fitting = kitchenware.all_pairs().filter(pair => puzzle.cupboard.fits(pair))
   share = rng.float() * 2.0
   peace = puzzle.peaces[rng.below(puzzle.peaces.size)]
   game.put(peace.pairs.keys().filter(_ => share >= 1.0 or rng.chance(share)))
-  if rng.chance(0.5) { game.put(rng.sample(fitting, rng.between(1, 3))) }
+  if rng.chance(0.5) {
+    game.put(rng.sample(fitting_pairs(puzzle.cupboard), rng.between(1, 3)))
+  }
+
   for pair in rng.sample(game.present.pairs.keys(), rng.between(0, 9)) { game.tape(pair.lid) }
   game
 }
@@ -232,13 +231,7 @@ fn Game.allowed_steps(self) -> List<Hint> {
 }
 
 fn places_apart(cupboard: Cupboard, a: Arrangement, b: Arrangement) -> Int {
-  cupboard.lids
-    .map((lid, ranking) => {
-      start = ranking.find_where(choice => a.container_of(lid) == choice) else ranking.size
-      end = ranking.find_where(choice => b.container_of(lid) == choice) else ranking.size
-      (start - end).abs()
-    })
-    .sum()
+  cupboard.lids.keys().sum(lid => (lid_place(cupboard, lid, a) - lid_place(cupboard, lid, b)).abs())
 }
 
 fn Game.hint_for(self, step: Hint) -> Hint {

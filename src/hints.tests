@@ -1,5 +1,7 @@
 import random
-import ./fixtures { Pick, arranged, compromise, pairs, random_cupboard, soup_puzzle }
+import ./fixtures {
+  Pick, arranged, compromise, fitting_pairs, lid_place, pairs, random_cupboard, soup_puzzle,
+}
 import ./levels { Level }
 import ./search { peaceful_arrangements }
 
@@ -26,15 +28,12 @@ test "a winner gets no hint" { expect next_hint(soup_puzzle(), compromise()) is 
 
 // Each lid takes the next one's container, peace holds, and the lids all gain or all lose.
 fn expect_is_circle(cupboard: Cupboard, present: Arrangement, circle: [Pair]) {
-  expect circle.size >= 2 and cupboard.is_peaceful(present.after(circle))
+  next = present.after(circle)
+  expect circle.size >= 2 and cupboard.is_peaceful(next)
   var gains = Set<Bool>()
   for at, pair in circle {
     expect present.lid_of(pair.container) == circle[(at + 1) % circle.size].lid
-    ranking = cupboard.lids.get(pair.lid) else panic("the lid is in the cupboard")
-    partner = present.container_of(pair.lid)
-    gains.add(
-      ranking.first_where(other => other == pair.container or partner == other) == pair.container
-    )
+    gains.add(lid_place(cupboard, pair.lid, next) < lid_place(cupboard, pair.lid, present))
   }
 
   expect gains.size == 1
@@ -65,7 +64,7 @@ test "hints win from every peaceful arrangement of a deal" {
 
 test "hints win from a muddle" {
   puzzle = Puzzle.deal(each(Level.all), each(4..8))
-  fitting = kitchenware.all_pairs().filter(pair => puzzle.cupboard.fits(pair))
+  fitting = fitting_pairs(puzzle.cupboard)
   var rng = random.new(1)
   for count in 0..=fitting.size {
     expect_hints_win(puzzle, Arrangement.of(rng.sample(fitting, count)))

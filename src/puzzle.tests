@@ -1,6 +1,5 @@
 import crc
-import ./fixtures { love_triangle, spare_lid }
-import ./kitchenware { Pair }
+import ./fixtures { fitting_pairs, love_triangle, place, spare_lid }
 import ./sides { Side }
 
 test "demands that no peaceful arrangement meets don't make a puzzle" {
@@ -48,10 +47,6 @@ test "at each level, the cook may want the soup tub leakproof, as in the spec" {
   }
 }
 
-fn place<T: Equal + Copy>(ranking: [T], partner: T?) -> Int {
-  ranking.find_where(choice => partner == choice) else ranking.size
-}
-
 fn is_best_for_lids(puzzle: Puzzle, best: Arrangement) -> Bool {
   puzzle.peaces.all(other => puzzle.cupboard.lids.all((lid, ranking) => {
     place(ranking, best.container_of(lid)) <= place(ranking, other.container_of(lid))
@@ -78,7 +73,7 @@ fn expect_fair_deal(level: Level, seed: Int) {
   expect puzzle.demands.size == level.demands and puzzle.peaces.size >= level.peaces
   expect cupboard.containers.has(:soup)
 
-  fitting = kitchenware.all_pairs().filter(pair => cupboard.fits(pair))
+  fitting = fitting_pairs(cupboard)
   for lid, ranking in cupboard.lids {
     expect 2 <= ranking.size == fitting.count(pair => pair.lid == lid)
   }

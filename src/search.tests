@@ -1,4 +1,4 @@
-import ./fixtures { Pick, arranged, love_triangle, random_cupboard, spare_lid }
+import ./fixtures { Pick, arranged, fitting_pairs, love_triangle, random_cupboard, spare_lid }
 import ./levels { Level }
 import ./puzzle { Puzzle }
 
@@ -21,7 +21,7 @@ test "finds a peace that leaves a lid over" {
 
 fn every_arrangement(cupboard: Cupboard) -> List<Arrangement> {
   var found: List<Arrangement> = [Arrangement()]
-  for pair in kitchenware.all_pairs().filter(candidate => cupboard.fits(candidate)) {
+  for pair in fitting_pairs(cupboard) {
     with_room = found.filter(
       smaller => smaller.container_of(pair.lid) is none and smaller.lid_of(pair.container) is none
     )
@@ -55,6 +55,5 @@ fn peaces_among(cupboard: Cupboard, chosen: Arrangement, pairs: [Pair]) -> List<
 test "matches trying every arrangement of a dealt cupboard, at each level" {
   set_time_limit(120s)
   cupboard = Puzzle.deal(each(Level.all), each(0..3)).cupboard
-  fitting = kitchenware.all_pairs().filter(pair => cupboard.fits(pair))
-  expect_finds(cupboard, peaces_among(cupboard, Arrangement(), fitting))
+  expect_finds(cupboard, peaces_among(cupboard, Arrangement(), fitting_pairs(cupboard)))
 }

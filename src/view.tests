@@ -1,11 +1,5 @@
-import ./fixtures { arranged, best_for_containers, best_for_lids, compromise, soup_puzzle }
+import ./fixtures { arranged, best_for_containers, best_for_lids, compromise, game_at }
 import ./puzzle { Puzzle }
-
-fn game_at(arrangement: Arrangement) -> Game {
-  var game = Game(soup_puzzle())
-  game.put(arrangement.pairs.keys())
-  game
-}
 
 test "the board marks partners and met demands, and names every elopement" {
   expect board(game_at(arranged([(:amber, :soup)]))) == """
