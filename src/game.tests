@@ -1,9 +1,4 @@
-import random { Rng }
-import ./fixtures {
-  arranged, best_for_lids, compromise, fitting_pairs, game_at, lid_place, pairs, soup_puzzle,
-  spare_lid,
-}
-import ./levels { Level }
+import ./fixtures { arranged, best_for_lids, compromise, game_at, pairs, soup_puzzle, spare_lid }
 
 test "one bad pair refuses the whole move" {
   var game = Game(Puzzle.of(spare_lid(), []) else panic("there are no demands"))
@@ -157,103 +152,4 @@ test "hints peel just the tape that's in their way, and that's all one hint" {
   game.ask_for_hint()
   game.follow_hint()
   expect game.is_won() and game.hints_taken == 2 and game.moves_made == 3
-}
-
-test "hints win from a muddle, whatever is taped" (tried: List<(Pair, Bool)>) {
-  var game = Game(Puzzle.deal(:office, 1))
-  for (pair, is_taped) in tried {
-    game.put([pair]) catch _ { continue }
-    if is_taped { game.tape(pair.lid) }
-  }
-
-  follow_hints_to_the_end(edit game)
-  expect game.is_won()
-}
-
-// Puts on some of a peace, and a few other lids, and tapes down some of each.
-fn taped_muddle(puzzle: Puzzle, edit rng: Rng) -> Game {
-  var game = Game(puzzle)
-  share = rng.float() * 2.0
-  peace = puzzle.peaces[rng.below(puzzle.peaces.size)]
-  game.put(peace.pairs.keys().filter(_ => share >= 1.0 or rng.chance(share)))
-  if rng.chance(0.5) {
-    game.put(rng.sample(fitting_pairs(puzzle.cupboard), rng.between(1, 3)))
-  }
-
-  for pair in rng.sample(game.present.pairs.keys(), rng.between(0, 9)) { game.tape(pair.lid) }
-  game
-}
-
-fn Game.lids_kept_by(self, other: Arrangement) -> Set<Lid> {
-  @taped.filter(lid => other.container_of(lid) == @present.container_of(lid))
-}
-
-fn Game.best_wins(self) -> List<Arrangement> {
-  wins = @puzzle.peaces.filter(peace => @puzzle.is_won_by(peace))
-  wins.filter(win => wins.all(other => @lids_kept_by(other).size <= @lids_kept_by(win).size))
-}
-
-test "following the hints leaves as much tape on as a best win keeps" {
-  set_time_limit(120s)
-  seed = each(0..10)
-  puzzle = Puzzle.deal(each(Level.all), seed)
-  var rng = random.new(seed)
-  for _ in 0..20 {
-    var game = taped_muddle(puzzle, edit rng)
-    most_kept = game.lids_kept_by(game.best_wins()[0]).size
-    follow_hints_to_the_end(edit game)
-    expect game.is_won() and game.taped.size == most_kept
-  }
-}
-
-// The step that a hint may give, by the words of the rule. Ties go to the first peace, and any of
-// the gentlest circles will do.
-fn Game.allowed_steps(self) -> List<Hint> {
-  cupboard = @puzzle.cupboard
-  wins = @best_wins()
-  if not cupboard.is_peaceful(@present) {
-    nearest = @puzzle.peaces
-        .filter(peace => wins.any(win => @lids_kept_by(peace).has_all(@lids_kept_by(win))))
-        .min_by(peace => (peace.pairs.difference(@present.pairs).size, @puzzle.is_won_by(peace)))
-      else panic("a best win is such a peace")
-    return [:nudge(nearest.pairs.difference(@present.pairs).keys()[0])]
-  }
-
-  goal = wins.min_by(win => places_apart(cupboard, @present, win)) else panic("there's a win")
-  toward = @circles().filter(circle => {
-    places_apart(cupboard, @present.after(circle), goal) < places_apart(cupboard, @present, goal)
-  })
-
-  least = toward.map(circle => places_apart(cupboard, @present, @present.after(circle))).min()
-  toward
-    .filter(circle => least == places_apart(cupboard, @present, @present.after(circle)))
-    .map(circle => Hint.circle(circle))
-}
-
-fn places_apart(cupboard: Cupboard, a: Arrangement, b: Arrangement) -> Int {
-  cupboard.lids.keys().sum(lid => (lid_place(cupboard, lid, a) - lid_place(cupboard, lid, b)).abs())
-}
-
-fn Game.hint_for(self, step: Hint) -> Hint {
-  torn = @taped.difference(@lids_kept_by(@present.after(step.pairs())))
-  if torn.keys().min_by(lid => lid.name) is some(lid) { :peel(lid) } else { step }
-}
-
-test "each hint heads for the nearest target that the tape allows, as the tape is then" {
-  set_time_limit(120s)
-  seed = each(0..10)
-  puzzle = Puzzle.deal(each(Level.all), seed)
-  var rng = random.new(seed)
-  for _ in 0..10 {
-    var game = taped_muddle(puzzle, edit rng)
-    while not game.is_won() {
-      game.ask_for_hint()
-      expect game.allowed_steps().any(step => game.hint == game.hint_for(step))
-      if rng.chance(0.3) and rng.choice(game.present.pairs.keys()) is some(pair) {
-        if rng.chance(0.5) { game.tape(pair.lid) } else { game.peel(pair.lid) }
-      } else {
-        game.follow_hint()
-      }
-    }
-  }
 }

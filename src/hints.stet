@@ -29,7 +29,7 @@ pub fn Hint.pairs(self) -> List<Pair> {
 
 // Chooses a nudge or a circle that moves no taped lid that some one best win keeps. Other tape may
 // be in its way. `tape` has just the taped lids, each on its container.
-pub fn next_hint(puzzle: Puzzle, present: Arrangement, tape: Arrangement = Arrangement()) -> Hint? {
+pub fn next_hint(puzzle: Puzzle, present: Arrangement, tape: Arrangement) -> Hint? {
   proved require every held in present.pairs { puzzle.cupboard.fits(held) }
   proved require every held in tape.pairs { present.pairs.has(held) }
   claim never panics
