@@ -63,15 +63,10 @@ pub fn Arrangement.lift(edit self, lid: Lid) {
     @pairs.has(pair) == ((old @pairs).has(pair) and pair.lid != lid)
   }
 
-  @pairs.retain(pair => pair.lid != lid)
-}
+  claim @pairs.size == (old @pairs).size - Int((old self).container_of(lid) is not none)
 
-pub fn Arrangement.lift_all_but(edit self, kept: Set<Lid>) {
-  claim every pair: Pair {
-    @pairs.has(pair) == ((old @pairs).has(pair) and kept.has(pair.lid))
-  }
-
-  @pairs.retain(pair => kept.has(pair.lid))
+  container = @container_of(lid) else return
+  @pairs.swap_remove(Pair { lid, container })
 }
 
 pub spec fn has_no_rival(pair: Pair, others: [Pair]) -> Bool {

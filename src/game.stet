@@ -31,9 +31,9 @@ pub type Game {
   pub readonly puzzle: Puzzle,
   pub readonly present: Arrangement = Arrangement(),
   pub readonly past: List<Arrangement> = [],
-  pub readonly taped: Set<Lid> = Set(),
-  pub readonly hint: Hint? = none,           // shown since the last move
-  hinted_tape: Arrangement = Arrangement(),  // what was taped down when that hint was chosen
+  pub readonly taped: Arrangement = Arrangement(),  // each taped lid, on its container
+  pub readonly hint: Hint? = none,                  // shown since the last move
+  hinted_tape: Arrangement = Arrangement(),         // what was taped down when that hint was chosen
   pub readonly hints_taken: Int = 0,
   pub readonly moves_made: Int = 0,
 }
@@ -41,12 +41,10 @@ pub type Game {
   claim all_fit(@puzzle.cupboard, @present)
   claim every earlier in @past { all_fit(@puzzle.cupboard, earlier) }
   // Only a lid that's on a container is ever taped.
-  claim every lid in @taped { @present.container_of(lid) is not none }
+  claim every pair in @taped.pairs { @present.pairs.has(pair) }
   // A lid never leaves its container while it's taped.
   claim every method {
-    every lid in old @taped {
-      @present.container_of(lid) == (old @present).container_of(lid)
-    }
+    every pair in (old @taped).pairs { @present.pairs.has(pair) }
   }
   // A hint is never left over from another arrangement.
   claim if @hint is some(shown) {
@@ -123,8 +121,7 @@ pub fn Game.tape(edit self, lid: Lid) {
   claim succeeds == (old self).is_on_something(lid)
   claim if succeeds { @has_taped(old self, lid) } else { identical(self, old self) }
 
-  _ = @pair_of(lid)
-  @taped.add(lid)
+  @taped.put(@pair_of(lid))
 }
 
 pub fn Game.peel(edit self, lid: Lid) {
@@ -132,13 +129,13 @@ pub fn Game.peel(edit self, lid: Lid) {
   claim if succeeds { @has_peeled(old self, lid) } else { identical(self, old self) }
 
   _ = @pair_of(lid)
-  @taped.swap_remove(lid)
+  @taped.lift(lid)
 }
 
 pub fn Game.clear(edit self) {
   claim succeeds and @has_cleared(old self)
 
-  @move_to(@taped_down())
+  @move_to(@taped)
 }
 
 pub fn Game.propose(edit self, side: Side) {
@@ -207,40 +204,35 @@ pub fn Game.ask_for_hint(edit self) {
   }
 
   // Without tape, a hint that was chosen without it still stands.
-  if @hint is not none and @taped.is_empty() and @hinted_tape.pairs.is_empty() { return }
-  tape = @taped_down()
-  hint = @choose_hint(tape) else return
-  proof good_tape_is_never_peeled(self, tape, hint)
+  if @hint is not none and @taped.pairs.is_empty() and @hinted_tape == @taped { return }
+  hint = @choose_hint() else return
+  proof hints.peeling_is_needed_to_win(@puzzle, @taped)
   if @hint is none {
     @hints_taken = @hints_taken.checked_add(1) else too_many_hints()
   }
 
   @hint = hint
-  @hinted_tape = tape
+  @hinted_tape = @taped
 }
 
 // The next step, or else the first lid whose tape is in its way.
-fn Game.choose_hint(self, tape: Arrangement) -> Hint? {
-  proved require @has_tape(tape)
+fn Game.choose_hint(self) -> Hint? {
   claim (result is none) == is_solution(@puzzle.cupboard, @puzzle.demands, @present)
   claim if result is some(hint) {
     hint.suits(@puzzle, @present)
-      and hint.helps(@puzzle, @present, tape)
+      and hint.helps(@puzzle, @present, @taped)
       and @tape_lets_follow(hint)
   }
 
   claim if result is some(:peel(lid)) {
-    next_hint(@puzzle, @present, tape) is some(step)
+    next_hint(@puzzle, @present, @taped) is some(step)
       and @present.after(step.pairs()).container_of(lid) != @present.container_of(lid)
   }
 
-  step = try next_hint(@puzzle, @present, tape)
+  step = try next_hint(@puzzle, @present, @taped)
   next = @present.after(step.pairs())
-  proof hints.peeling_helps(@puzzle, tape, next)
+  proof hints.peeling_helps(@puzzle, @taped, next)
   lid = @tape_in_the_way(next) else return step
-  prove @present.container_of(lid) is some(container)
-    and tape.pairs.has(Pair { lid, container })
-    and not next.pairs.has(Pair { lid, container })
   :peel(lid)
 }
 
@@ -253,18 +245,12 @@ pub fn Game.follow_hint(edit self) {
   hint = @hint else fail Refusal.no_hint_to_follow
   match hint {
     :nudge(_) | :circle(_) => @put(hint.pairs())
-    :peel(lid) if @taped.has(lid) => @peel(lid)
+    :peel(lid) if @is_taped(lid) => @peel(lid)
     :peel(_) => fail Refusal.no_hint_to_follow  // It's been done already.
   }
 }
 
-fn Game.taped_down(self) -> Arrangement {
-  claim @has_tape(result)
-
-  var tape = copy @present
-  tape.lift_all_but(@taped)
-  tape
-}
+fn Game.is_taped(self, lid: Lid) -> Bool { @taped.container_of(lid) is not none }
 
 fn Game.pair_of(self, lid: Lid) -> Pair {
   if not @puzzle.cupboard.lids.has(lid) { fail Refusal.no_such_lid(lid) }
@@ -275,12 +261,10 @@ fn Game.pair_of(self, lid: Lid) -> Pair {
 fn Game.tape_in_the_way(self, next: Arrangement) -> Lid? {
   claim (result is none) == @tape_allows(next)
   claim if result is some(lid) {
-    @taped.has(lid) and next.container_of(lid) != @present.container_of(lid)
+    any pair in @taped.pairs { pair.lid == lid and not next.pairs.has(pair) }
   }
 
-  Lid.all.first_where(
-    lid => @taped.has(lid) and next.container_of(lid) != @present.container_of(lid)
-  )
+  Lid.all.first_where(lid => @is_taped(lid) and next.container_of(lid) != @taped.container_of(lid))
 }
 
 fn Game.check_tape(self, next: Arrangement) {
@@ -312,31 +296,28 @@ pub fn follow_hints_to_the_end(edit game: Game) {
   // No win could have been reached with fewer lids peeled.
   claim every win: Arrangement {
     if is_solution(game.puzzle.cupboard, game.puzzle.demands, win) {
-      (old game).taped.size - game.taped.size <= (old game).peels_to_reach(win)
+      (old game).taped.pairs.size - game.taped.pairs.size
+        <= hints.missing_pairs(win, (old game).taped)
     }
   }
 
   spec start = game
-  spec first_tape = game.taped_down()
-  spec var tape = first_tape
-  proof fewest_peels_are_needed(start, first_tape)
+  proof hints.no_win_needs_fewer_peels(start.puzzle, start.taped)
   while not game.is_won() {
-    // `tape` is what's still taped down. Each lid that's been peeled was one that had to be.
-    invariant identical(game.puzzle, start.puzzle) and game.has_tape(tape)
-    invariant start.taped.size - game.taped.size + fewest_peels(start.puzzle, tape)
-      <= fewest_peels(start.puzzle, first_tape)
+    // Each lid that's been peeled was one that had to be.
+    invariant identical(game.puzzle, start.puzzle)
+    invariant start.taped.pairs.size - game.taped.pairs.size
+      <= fewest_peels(start.puzzle, start.taped) - fewest_peels(start.puzzle, game.taped)
 
     decreases (
-      game.taped.size,
-      game.steps_to_peace(tape),
-      places_to_win(game.puzzle, game.present, tape),
+      game.taped.pairs.size,
+      game.steps_to_peace(),
+      places_to_win(game.puzzle, game.present, game.taped),
     )
 
     game.ask_for_hint()
     spec hinted = game
     game.follow_hint()
-    spec left = game.taped_down()
-    proof following_makes_progress(hinted, tape, game, left)
-    spec tape = left
+    proof following_makes_progress(hinted, game)
   }
 }

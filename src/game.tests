@@ -118,7 +118,7 @@ test "clear leaves the taped lids, and undo leaves the tape" {
   expect game.present == arranged([(:amber, :jam), (:foil, :pie)])
   game.peel(:amber)
   game.undo()
-  expect game.present == best_for_lids() and game.taped.keys() == [:foil]
+  expect game.present == best_for_lids() and game.taped == arranged([(:foil, :pie)])
 }
 
 test "the other refusals come before the tape's" {
@@ -139,13 +139,13 @@ test "hints peel just the tape that's in their way, and that's all one hint" {
   game.tape(:amber)
   game.ask_for_hint()
   game.follow_hint()
-  expect game.present == fixtures.best_for_containers() and game.taped.size == 2
+  expect game.present == fixtures.best_for_containers() and game.taped.pairs.size == 2
 
   for lid in [Lid.amber, Lid.foil] {
     game.ask_for_hint()
-    expect game.hint == :peel(lid) and game.taped.has(lid)
+    expect game.hint == :peel(lid) and game.is_taped(lid)
     game.follow_hint()
-    expect game.present == fixtures.best_for_containers() and not game.taped.has(lid)
+    expect game.present == fixtures.best_for_containers() and not game.is_taped(lid)
     expect game.follow_hint() fails :no_hint_to_follow
   }
 

@@ -122,13 +122,13 @@ fn taped_muddle(puzzle: Puzzle, edit rng: Rng) -> Game {
   game
 }
 
-fn lids_kept(game: Game, other: Arrangement) -> Set<Lid> {
-  game.taped.filter(lid => other.container_of(lid) == game.present.container_of(lid))
+fn tape_kept(game: Game, other: Arrangement) -> Set<Pair> {
+  game.taped.pairs.intersection(other.pairs)
 }
 
 fn slow_best_wins(game: Game) -> List<Arrangement> {
   wins = game.puzzle.peaces.filter(peace => game.puzzle.is_won_by(peace))
-  wins.filter(win => wins.all(other => lids_kept(game, other).size <= lids_kept(game, win).size))
+  wins.filter(win => wins.all(other => tape_kept(game, other).size <= tape_kept(game, win).size))
 }
 
 test "following the hints leaves as much tape on as a best win keeps" {
@@ -138,9 +138,9 @@ test "following the hints leaves as much tape on as a best win keeps" {
   var rng = random.new(seed)
   for _ in 0..20 {
     var game = taped_muddle(puzzle, edit rng)
-    most_kept = lids_kept(game, slow_best_wins(game)[0]).size
+    most_kept = tape_kept(game, slow_best_wins(game)[0]).size
     follow_hints_to_the_end(edit game)
-    expect game.is_won() and game.taped.size == most_kept
+    expect game.is_won() and game.taped.pairs.size == most_kept
   }
 }
 
@@ -154,7 +154,7 @@ fn slow_step(game: Game) -> Hint {
   wins = slow_best_wins(game)
   if not puzzle.cupboard.is_peaceful(present) {
     nearest = puzzle.peaces
-        .filter(peace => wins.any(win => lids_kept(game, peace).has_all(lids_kept(game, win))))
+        .filter(peace => wins.any(win => tape_kept(game, peace).has_all(tape_kept(game, win))))
         .min_by(peace => (peace.pairs.difference(present.pairs).size, puzzle.is_won_by(peace)))
       else panic("a best win is such a peace")
     return :nudge(nearest.pairs.difference(present.pairs).keys()[0])
@@ -174,8 +174,8 @@ fn slow_step(game: Game) -> Hint {
 
 fn slow_hint(game: Game) -> Hint {
   step = slow_step(game)
-  torn = game.taped.difference(lids_kept(game, game.present.after(step.pairs())))
-  if torn.keys().min_by(lid => lid.name) is some(lid) { :peel(lid) } else { step }
+  torn = game.taped.pairs.difference(game.present.after(step.pairs()).pairs)
+  if torn.keys().min_by(pair => pair.lid.name) is some(pair) { :peel(pair.lid) } else { step }
 }
 
 test "from any peace, a hint is the gentlest circle, and a tie goes by the order of the peaces" {

@@ -4,7 +4,7 @@ part of game
 pub spec fn Game.is_fresh(self) -> Bool {
   @present.pairs.is_empty()
     and @past.is_empty()
-    and @taped.is_empty()
+    and @taped.pairs.is_empty()
     and @hint is none
     and @hints_taken == 0
     and @moves_made == 0
@@ -21,20 +21,13 @@ spec fn Game.is_one_move_from(self, before: Game) -> Bool {
     and @moves_made == before.moves_made + 1
 }
 
-// The arrangement has just the taped lids, each on its container.
-spec fn Game.has_tape(self, tape: Arrangement) -> Bool {
-  every pair: Pair {
-    tape.pairs.has(pair) == (@present.pairs.has(pair) and @taped.has(pair.lid))
-  }
-}
-
 spec fn Game.tape_allows(self, next: Arrangement) -> Bool {
-  every pair in @present.pairs { not @taped.has(pair.lid) or next.pairs.has(pair) }
+  every pair in @taped.pairs { next.pairs.has(pair) }
 }
 
 // Several pairs are judged by where they end up.
 spec fn Game.tape_allows_joining(self, joined: [Pair]) -> Bool {
-  every pair in @present.pairs { not @taped.has(pair.lid) or @present.has_after(joined, pair) }
+  every pair in @taped.pairs { @present.has_after(joined, pair) }
 }
 
 pub spec fn Game.can_put(self, pairs: [Pair]) -> Bool {
@@ -48,7 +41,7 @@ pub spec fn Game.has_put(self, before: Game, pairs: [Pair]) -> Bool {
 pub spec fn Game.can_exchange(self, lids: [Lid]) -> Bool {
   every at in 0..lids.size {
     not lids[..at].has(lids[at])
-      and (lids.size == 1 or not @taped.has(lids[at]))
+      and (lids.size == 1 or not @is_taped(lids[at]))
       and @present.container_of(lids[following(at, lids.size)]) is some(container)
       and @puzzle.cupboard.fits(Pair { lid: lids[at], container })
   }
@@ -68,7 +61,7 @@ pub spec fn Game.is_on_something(self, lid: Lid) -> Bool {
   any pair in @present.pairs { pair.lid == lid }
 }
 
-pub spec fn Game.can_lift(self, lid: Lid) -> Bool { @is_on_something(lid) and not @taped.has(lid) }
+pub spec fn Game.can_lift(self, lid: Lid) -> Bool { @is_on_something(lid) and not @is_taped(lid) }
 
 pub spec fn Game.has_lifted(self, before: Game, lid: Lid) -> Bool {
   @is_one_move_from(before) and every pair: Pair {
@@ -78,16 +71,17 @@ pub spec fn Game.has_lifted(self, before: Game, lid: Lid) -> Bool {
 
 // Tape is all that changes, so it's neither a move nor a step for `undo`.
 pub spec fn Game.has_taped(self, before: Game, lid: Lid) -> Bool {
-  @differs_only_in_tape(before) and every other: Lid {
-    @taped.has(other) == (before.taped.has(other) or other == lid)
+  @differs_only_in_tape(before) and every pair: Pair {
+    @taped.pairs.has(pair)
+      == (before.taped.pairs.has(pair) or (pair.lid == lid and @present.pairs.has(pair)))
   }
 }
 
 pub spec fn Game.has_peeled(self, before: Game, lid: Lid) -> Bool {
   @differs_only_in_tape(before)
-    and @taped.size == before.taped.size - Int(before.taped.has(lid))
-    and every other: Lid {
-      @taped.has(other) == (before.taped.has(other) and other != lid)
+    and @taped.pairs.size == before.taped.pairs.size - Int(before.is_taped(lid))
+    and every pair: Pair {
+      @taped.pairs.has(pair) == (before.taped.pairs.has(pair) and pair.lid != lid)
     }
 }
 
@@ -99,9 +93,7 @@ spec fn Game.differs_only_in_tape(self, before: Game) -> Bool {
 }
 
 pub spec fn Game.has_cleared(self, before: Game) -> Bool {
-  @is_one_move_from(before) and every pair: Pair {
-    @present.pairs.has(pair) == (before.present.pairs.has(pair) and before.taped.has(pair.lid))
-  }
+  @is_one_move_from(before) and @present == before.taped
 }
 
 pub spec fn Game.can_propose(self, side: Side) -> Bool {
@@ -140,18 +132,13 @@ pub spec fn Game.has_undone(self, before: Game) -> Bool {
     and @moves_made == before.moves_made
 }
 
-// How many taped lids the arrangement doesn't have on the containers that they're taped to.
-spec fn Game.peels_to_reach(self, goal: Arrangement) -> Int {
-  @present.pairs.count(pair => @taped.has(pair.lid) and not goal.pairs.has(pair))
-}
-
 // A hint moves nothing, goes by the present tape, can be followed, and counts only if it's the
 // first since the last move.
 pub spec fn Game.has_hinted(self, before: Game) -> Bool {
   identical((@puzzle, @present, @past), (before.puzzle, before.present, before.past))
     and identical(@taped, before.taped)
     and (@hint is none) == is_solution(@puzzle.cupboard, @puzzle.demands, @present)
-    and (@hint is none or (@can_follow() and @has_tape(@hinted_tape)))
+    and (@hint is none or (@can_follow() and @hinted_tape == @taped))
     and @hints_taken == before.hints_taken + Int(before.hint is none and @hint is not none)
     and @moves_made == before.moves_made
 }
@@ -162,7 +149,7 @@ spec fn Game.tape_lets_follow(self, hint: Hint) -> Bool {
   match hint {
     :nudge(pair) => @tape_allows_joining([pair])
     :circle(pairs) => @tape_allows_joining(pairs)
-    :peel(lid) => @taped.has(lid)
+    :peel(lid) => @is_taped(lid)
   }
 }
 

@@ -83,9 +83,8 @@ pub fn Session.answer(edit self, line: Str) -> Text {
   claim if @is_over { old @is_over or commands.says_to_quit(line) }
 
   // Short of a new deal, no line at all moves a lid that was taped.
-  claim @seed != old @seed or every pair in (old @game).present.pairs {
-    not (old @game).taped.has(pair.lid) or @game.present.pairs.has(pair)
-  }
+  claim @seed != old @seed
+    or every pair in (old @game).taped.pairs { @game.present.pairs.has(pair) }
 
   command = commands.parse(line) catch mistake { return mistake.message }
   @obey(command) catch refusal { view.refusal_text(refusal) }

@@ -19,7 +19,7 @@ pub fn board(game: Game) -> Text {
     "CONTAINERS, and the lids that fit them, favorite first",
     container_table(cupboard, game.present),
   ]
-  taped = game.taped.map(lid => lid.name).sorted()
+  taped = game.taped.pairs.map(pair => pair.lid.name).sorted()
   if not taped.is_empty() { parts.push("TAPED DOWN: {taped.join(", ")}") }
   parts.append(["THE COOK DEMANDS", checklist(game), verdict(game)])
   parts.join("\n")
