@@ -5,7 +5,7 @@ import ./arrangement { Arrangement, exchanged, following }
 import ./circles { is_open, open_circle_keeps_the_peace, open_circles }
 import ./cupboard { Cupboard }
 import ./demands { is_solution }
-import ./hints { Hint, fewest_peels, next_hint, places_to_win }
+import ./hints { Hint, fewest_peels, next_step, places_to_win }
 import ./kitchenware { Container, Lid, Pair }
 import ./par { can_steer }
 import ./puzzle { Puzzle }
@@ -33,7 +33,6 @@ pub type Game {
   pub readonly past: List<Arrangement> = [],
   pub readonly taped: Arrangement = Arrangement(),  // each taped lid, on its container
   pub readonly hint: Hint? = none,                  // shown since the last move
-  hinted_tape: Arrangement = Arrangement(),         // what was taped down when that hint was chosen
   pub readonly hints_taken: Int = 0,
   pub readonly moves_made: Int = 0,
 }
@@ -47,9 +46,7 @@ pub type Game {
     every pair in (old @taped).pairs { @present.pairs.has(pair) }
   }
   // A hint is never left over from another arrangement.
-  claim if @hint is some(shown) {
-    shown.suits(@puzzle, @present) and shown.helps(@puzzle, @present, @hinted_tape)
-  }
+  claim if @hint is some(shown) { shown.helps(@puzzle, @present) }
 
 pub fn Game.new(take puzzle: Puzzle) -> Game {
   claim result.is_fresh() and identical(result.puzzle, old puzzle)
@@ -157,7 +154,7 @@ pub fn Game.circles(self) -> List<List<Pair>> {
     }
   }
 
-  claim if @hint is some(:circle(shown)) { succeeds and result.has(shown) }
+  claim if @hint?.step is some(:circle(shown)) { succeeds and result.has(shown) }
 
   if not @puzzle.cupboard.is_peaceful(@present) { fail Refusal.no_peace }
   open_circles(@puzzle.cupboard, @puzzle.peaces, @present)
@@ -193,18 +190,16 @@ pub fn Game.ask_for_hint(edit self) {
   // If some win keeps all of the tape, the player is never told to peel.
   claim every win: Arrangement {
     if is_solution(@puzzle.cupboard, @puzzle.demands, win) and @tape_allows(win) {
-      @hint is not some(:peel(_))
+      @hint?.lid_to_peel is none
     }
   }
 
-  // The player is never told to peel tape that isn't in the way.
-  claim if @hint is some(:peel(lid)) {
-    next_hint(@puzzle, @present, @hinted_tape) is some(step)
-      and @present.after(step.pairs()).container_of(lid) != @present.container_of(lid)
+  // This only saves time: with the same lids and tape, the search would find the same hint.
+  if @hint is some(shown) and shown.tape == @taped {
+    proof hints.peeling_is_needed_to_win(@puzzle, shown.tape)
+    return
   }
 
-  // Without tape, a hint that was chosen without it still stands.
-  if @hint is not none and @taped.pairs.is_empty() and @hinted_tape == @taped { return }
   hint = @choose_hint() else return
   proof hints.peeling_is_needed_to_win(@puzzle, @taped)
   if @hint is none {
@@ -212,28 +207,21 @@ pub fn Game.ask_for_hint(edit self) {
   }
 
   @hint = hint
-  @hinted_tape = @taped
 }
 
-// The next step, or else the first lid whose tape is in its way.
 fn Game.choose_hint(self) -> Hint? {
   claim (result is none) == is_solution(@puzzle.cupboard, @puzzle.demands, @present)
   claim if result is some(hint) {
-    hint.suits(@puzzle, @present)
-      and hint.helps(@puzzle, @present, @taped)
-      and @tape_lets_follow(hint)
+    identical(hint.tape, @taped) and hint.helps(@puzzle, @present)
   }
 
-  claim if result is some(:peel(lid)) {
-    next_hint(@puzzle, @present, @taped) is some(step)
-      and @present.after(step.pairs()).container_of(lid) != @present.container_of(lid)
-  }
+  // The step is the same whether or not tape is in its way.
+  claim result?.step == next_step(@puzzle, @present, @taped)
 
-  step = try next_hint(@puzzle, @present, @taped)
+  step = try next_step(@puzzle, @present, @taped)
   next = @present.after(step.pairs())
   proof hints.peeling_helps(@puzzle, @taped, next)
-  lid = @tape_in_the_way(next) else return step
-  :peel(lid)
+  Hint { step, tape: @taped, lid_to_peel: @tape_in_the_way(next) }
 }
 
 fn too_many_hints() -> never { panic("nobody takes 2^63 hints") }
@@ -243,14 +231,18 @@ pub fn Game.follow_hint(edit self) {
   claim if succeeds { @has_followed(old self) } else { identical(self, old self) }
 
   hint = @hint else fail Refusal.no_hint_to_follow
-  match hint {
-    :nudge(_) | :circle(_) => @put(hint.pairs())
-    :peel(lid) if @is_taped(lid) => @peel(lid)
-    :peel(_) => fail Refusal.no_hint_to_follow  // It's been done already.
+  match hint.lid_to_peel {
+    none => @put(hint.step.pairs())
+    some(lid) if @is_taped(lid) => @peel(lid)
+    some(_) => fail Refusal.no_hint_to_follow  // It's been done already.
   }
 }
 
-fn Game.is_taped(self, lid: Lid) -> Bool { @taped.container_of(lid) is not none }
+fn Game.is_taped(self, lid: Lid) -> Bool {
+  claim result == any pair in @taped.pairs { pair.lid == lid }
+
+  @taped.container_of(lid) is not none
+}
 
 fn Game.pair_of(self, lid: Lid) -> Pair {
   if not @puzzle.cupboard.lids.has(lid) { fail Refusal.no_such_lid(lid) }

@@ -143,7 +143,7 @@ test "hints peel just the tape that's in their way, and that's all one hint" {
 
   for lid in [Lid.amber, Lid.foil] {
     game.ask_for_hint()
-    expect game.hint == :peel(lid) and game.is_taped(lid)
+    expect game.hint?.lid_to_peel == lid and game.is_taped(lid)
     game.follow_hint()
     expect game.present == fixtures.best_for_containers() and not game.is_taped(lid)
     expect game.follow_hint() fails :no_hint_to_follow

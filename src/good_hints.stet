@@ -1,7 +1,7 @@
 // What a hint has to be, and how progress toward a win is measured. Only claims use these.
 part of hints
 
-pub spec fn Hint.suits(self, puzzle: Puzzle, present: Arrangement) -> Bool {
+pub spec fn Step.suits(self, puzzle: Puzzle, present: Arrangement) -> Bool {
   cupboard = puzzle.cupboard
   if is_solution(cupboard, puzzle.demands, present) { return false }
   match self {
@@ -9,7 +9,6 @@ pub spec fn Hint.suits(self, puzzle: Puzzle, present: Arrangement) -> Bool {
       not cupboard.is_stable(present) and cupboard.fits(pair) and not present.pairs.has(pair)
     :circle(pairs) => is_open(cupboard, present, pairs)
       and every pair in pairs { cupboard.fits(pair) }
-    :peel(lid) => present.container_of(lid) is not none
   }
 }
 
@@ -157,11 +156,21 @@ pub spec fn peel_helps(puzzle: Puzzle, tape: Arrangement, lid: Lid) -> Bool {
 }
 
 // Following a nudge gets nearer to peace. Following a circle keeps it, and gets nearer to a best
-// win. Neither moves the good tape. Peeling frees a lid that some best win has elsewhere.
-pub spec fn Hint.helps(self, puzzle: Puzzle, present: Arrangement, tape: Arrangement) -> Bool {
+// win. Neither moves the good tape.
+pub spec fn Step.helps(self, puzzle: Puzzle, present: Arrangement, tape: Arrangement) -> Bool {
   match self {
     :nudge(pair) => nudge_helps(puzzle, present, tape, pair)
     :circle(pairs) => circle_helps(puzzle, present, tape, pairs)
-    :peel(lid) => peel_helps(puzzle, tape, lid)
+  }
+}
+
+// A hint is judged by the tape as it was then. The player is told to peel only if tape is in the
+// step's way, and then a lid that the step would move, and that some best win has elsewhere.
+pub spec fn Hint.helps(self, puzzle: Puzzle, present: Arrangement) -> Bool {
+  @step.suits(puzzle, present) and @step.helps(puzzle, present, @tape) and match @lid_to_peel {
+    none => every pair in @tape.pairs { present.has_after(@step.pairs(), pair) }
+    some(lid) => peel_helps(puzzle, @tape, lid) and any pair in @tape.pairs {
+      pair.lid == lid and not present.has_after(@step.pairs(), pair)
+    }
   }
 }

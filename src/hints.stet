@@ -14,36 +14,33 @@ import ./sides {
   Side, keeps_partnered, pick_is_peaceful, pick_moves_the_lids, same_things_are_single,
 }
 
-pub type Hint =
+pub type Step =
   | nudge(Pair)         // a step toward peace
   | circle(List<Pair>)  // the new pairs, in which each lid has taken the next one's container
-  | peel(Lid)           // Its tape is in the way of the next nudge or circle.
 
-pub fn Hint.pairs(self) -> List<Pair> {
+pub data Hint {
+  step: Step,
+  tape: Arrangement,  // what was taped down when the step was chosen
+  lid_to_peel: Lid?,  // If its tape was in the step's way, the player is told only to peel it.
+}
+
+pub fn Step.pairs(self) -> List<Pair> {
   match self {
     :nudge(pair) => [pair]
     :circle(pairs) => pairs
-    :peel(_) => []
   }
 }
 
 // Chooses a nudge or a circle that moves no taped lid that some one best win keeps. Other tape may
 // be in its way. `tape` has just the taped lids, each on its container.
-pub fn next_hint(puzzle: Puzzle, present: Arrangement, tape: Arrangement) -> Hint? {
+pub fn next_step(puzzle: Puzzle, present: Arrangement, tape: Arrangement) -> Step? {
   proved require every held in present.pairs { puzzle.cupboard.fits(held) }
   proved require every held in tape.pairs { present.pairs.has(held) }
   claim never panics
-  claim (result is none) == is_solution(puzzle.cupboard, puzzle.demands, present)
-  claim if result is some(hint) {
-    hint.suits(puzzle, present) and hint.helps(puzzle, present, tape)
-  }
-
-  claim result is not some(:peel(_))
   claim terminates
-
-  // A circle leads from one peaceful arrangement to another.
-  claim if result is some(:circle(pairs)) {
-    puzzle.cupboard.is_stable(present) and puzzle.cupboard.is_stable(present.after(pairs))
+  claim (result is none) == is_solution(puzzle.cupboard, puzzle.demands, present)
+  claim if result is some(step) {
+    step.suits(puzzle, present) and step.helps(puzzle, present, tape)
   }
 
   if puzzle.is_won_by(present) { return none }

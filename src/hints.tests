@@ -6,30 +6,30 @@ import ./game { Game, follow_hints_to_the_end }
 import ./levels { Level }
 import ./search { peaceful_arrangements }
 
-fn untaped_hint(puzzle: Puzzle, present: Arrangement) -> Hint? {
-  next_hint(puzzle, present, Arrangement())
+fn untaped_step(puzzle: Puzzle, present: Arrangement) -> Step? {
+  next_step(puzzle, present, Arrangement())
 }
 
 test "a circle can go down the lids' rankings, or up them" {
-  expect untaped_hint(soup_puzzle(), fixtures.best_for_lids())
+  expect untaped_step(soup_puzzle(), fixtures.best_for_lids())
     == :circle(pairs([(:amber, :soup), (:bamboo, :pie), (:foil, :jam)]))
-  expect untaped_hint(soup_puzzle(), fixtures.best_for_containers())
+  expect untaped_step(soup_puzzle(), fixtures.best_for_containers())
     == :circle(pairs([(:amber, :soup), (:foil, :jam), (:bamboo, :pie)]))
 }
 
 test "without peace, a hint builds on what the player has" {
-  expect untaped_hint(soup_puzzle(), arranged([(:amber, :pie), (:foil, :soup)]))
+  expect untaped_step(soup_puzzle(), arranged([(:amber, :pie), (:foil, :soup)]))
     == :nudge(Pair { lid: :bamboo, container: :jam })
 }
 
 test "from an empty cupboard, nudges make peace and leave the puzzle to solve" {
   puzzle = Puzzle.deal(:student, each(0..20))
   var present = Arrangement()
-  while untaped_hint(puzzle, present) is some(:nudge(pair)) { present.put(pair) }
+  while untaped_step(puzzle, present) is some(:nudge(pair)) { present.put(pair) }
   expect puzzle.cupboard.is_peaceful(present) and not puzzle.is_won_by(present)
 }
 
-test "a winner gets no hint" { expect untaped_hint(soup_puzzle(), compromise()) is none }
+test "a winner gets no hint" { expect untaped_step(soup_puzzle(), compromise()) is none }
 
 // Each lid takes the next one's container, peace holds, and the lids all gain or all lose.
 fn expect_is_circle(cupboard: Cupboard, present: Arrangement, circle: [Pair]) {
@@ -46,17 +46,17 @@ fn expect_is_circle(cupboard: Cupboard, present: Arrangement, circle: [Pair]) {
 
 fn expect_hints_win(puzzle: Puzzle, start: Arrangement) {
   var present = copy start, visited = List<Arrangement>()
-  while untaped_hint(puzzle, present) is some(hint) {
+  while untaped_step(puzzle, present) is some(step) {
     expect not visited.has(present)
     visited.push(copy present)
-    expect hint.pairs().all(pair => puzzle.cupboard.fits(pair))
-    expect (hint is :circle(_)) == puzzle.cupboard.is_peaceful(present)
-    if hint is :circle(circle) {
+    expect step.pairs().all(pair => puzzle.cupboard.fits(pair))
+    expect (step is :circle(_)) == puzzle.cupboard.is_peaceful(present)
+    if step is :circle(circle) {
       expect_is_circle(puzzle.cupboard, present, circle)
       expect circles.open_circles(puzzle.cupboard, puzzle.peaces, present).has(circle)
     }
 
-    present = present.after(hint.pairs())
+    present = present.after(step.pairs())
   }
 
   expect puzzle.is_won_by(present)
@@ -90,7 +90,7 @@ test "a nudge names a pair of the nearest peace" (level: Level, seed: Int, tried
   puzzle = Puzzle.deal(level, seed)
   present = Arrangement.of(tried.filter(pair => puzzle.cupboard.fits(pair)))
   expect_hints_win(puzzle, present)
-  some(:nudge(pair)) = untaped_hint(puzzle, present) else return
+  some(:nudge(pair)) = untaped_step(puzzle, present) else return
   most_shared = puzzle.peaces.map(peace => peace.pairs.intersection(present.pairs).size).max()
   expect puzzle.peaces.any(
     peace => peace.pairs.has(pair) and most_shared == peace.pairs.intersection(present.pairs).size
@@ -149,7 +149,7 @@ fn places_apart(cupboard: Cupboard, a: Arrangement, b: Arrangement) -> Int {
 }
 
 // The step that a hint gives, by the words of NOTES.md. Each tie goes to the first peace.
-fn slow_step(game: Game) -> Hint {
+fn slow_step(game: Game) -> Step {
   Game { puzzle, present, .. } = game
   wins = slow_best_wins(game)
   if not puzzle.cupboard.is_peaceful(present) {
@@ -175,7 +175,7 @@ fn slow_step(game: Game) -> Hint {
 fn slow_hint(game: Game) -> Hint {
   step = slow_step(game)
   torn = game.taped.pairs.difference(game.present.after(step.pairs()).pairs)
-  if torn.keys().min_by(pair => pair.lid.name) is some(pair) { :peel(pair.lid) } else { step }
+  Hint { step, tape: game.taped, lid_to_peel: torn.keys().min_by(pair => pair.lid.name)?.lid }
 }
 
 test "from any peace, a hint is the gentlest circle, and a tie goes by the order of the peaces" {

@@ -87,7 +87,7 @@ pub spec fn Game.has_peeled(self, before: Game, lid: Lid) -> Bool {
 
 spec fn Game.differs_only_in_tape(self, before: Game) -> Bool {
   identical((@puzzle, @present, @past), (before.puzzle, before.present, before.past))
-    and identical((@hint, @hinted_tape), (before.hint, before.hinted_tape))
+    and identical(@hint, before.hint)
     and @hints_taken == before.hints_taken
     and @moves_made == before.moves_made
 }
@@ -138,26 +138,25 @@ pub spec fn Game.has_hinted(self, before: Game) -> Bool {
   identical((@puzzle, @present, @past), (before.puzzle, before.present, before.past))
     and identical(@taped, before.taped)
     and (@hint is none) == is_solution(@puzzle.cupboard, @puzzle.demands, @present)
-    and (@hint is none or (@can_follow() and @hinted_tape == @taped))
+    and (@hint is none or (@can_follow() and @hint?.tape == @taped))
     and @hints_taken == before.hints_taken + Int(before.hint is none and @hint is not none)
     and @moves_made == before.moves_made
 }
 
-pub spec fn Game.can_follow(self) -> Bool { @hint is some(shown) and @tape_lets_follow(shown) }
-
-spec fn Game.tape_lets_follow(self, hint: Hint) -> Bool {
-  match hint {
+pub spec fn Game.can_follow(self) -> Bool {
+  shown = @hint else return false
+  if shown.lid_to_peel is some(lid) { return @is_taped(lid) }
+  match shown.step {
     :nudge(pair) => @tape_allows_joining([pair])
     :circle(pairs) => @tape_allows_joining(pairs)
-    :peel(lid) => @is_taped(lid)
   }
 }
 
 pub spec fn Game.has_followed(self, before: Game) -> Bool {
-  match before.hint {
-    some(:nudge(pair)) => @has_put(before, [pair])
-    some(:circle(pairs)) => @has_put(before, pairs)
-    some(:peel(lid)) => @has_peeled(before, lid)
-    none => false
+  shown = before.hint else return false
+  if shown.lid_to_peel is some(lid) { return @has_peeled(before, lid) }
+  match shown.step {
+    :nudge(pair) => @has_put(before, [pair])
+    :circle(pairs) => @has_put(before, pairs)
   }
 }

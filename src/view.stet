@@ -180,16 +180,16 @@ fn effects(game: Game, circle: [Pair]) -> List<Text> {
 
 pub fn hint_text(game: Game) -> Text {
   hint = game.hint else return "You've already won. Don't touch anything."
-  match hint {
-    :nudge(pair) => """
-      HINT: make peace first. Try the {pair.lid.name} lid on the {pair.container.title}.
-      Type "follow", or "{pair.lid.name} {pair.container.name}".
-      """
-    :circle(pairs) => circle_text(game, pairs)
-    :peel(lid) => """
+  match (hint.lid_to_peel, hint.step) {
+    (some(lid), _) => """
       HINT: the next step would move the {lid.name} lid, so peel its tape off first.
       Type "follow", or "peel {lid.name}".
       """
+    (none, :nudge(pair)) => """
+      HINT: make peace first. Try the {pair.lid.name} lid on the {pair.container.title}.
+      Type "follow", or "{pair.lid.name} {pair.container.name}".
+      """
+    (none, :circle(pairs)) => circle_text(game, pairs)
   }
 }
 

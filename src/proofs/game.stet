@@ -12,26 +12,26 @@ spec fn Game.steps_to_peace(self) -> Int {
 // A peel leaves one fewer that's needed. A nudge gets nearer to peace. A circle keeps it, and gets
 // nearer to a best win.
 proof fn following_makes_progress(before: Game, after: Game) {
-  require before.hinted_tape == before.taped, before.can_follow(), after.has_followed(before)
+  require before.hint?.tape == before.taped, before.can_follow(), after.has_followed(before)
 
   claim identical(after.puzzle, before.puzzle)
-  claim if before.hint is some(:peel(_)) {
+  claim if before.hint?.lid_to_peel is not none {
     after.taped.pairs.size == before.taped.pairs.size - 1
       and fewest_peels(before.puzzle, after.taped) < fewest_peels(before.puzzle, before.taped)
+  } else if before.hint?.step is some(:nudge(_)) {
+    identical(after.taped, before.taped) and after.steps_to_peace() < before.steps_to_peace()
   } else {
     identical(after.taped, before.taped)
-  }
-
-  claim if before.hint is some(:nudge(_)) { after.steps_to_peace() < before.steps_to_peace() }
-  claim if before.hint is some(:circle(_)) {
-    after.steps_to_peace() == 0
+      and after.steps_to_peace() == 0
       and places_to_win(before.puzzle, after.present, before.taped)
         < places_to_win(before.puzzle, before.present, before.taped)
   }
 
-  hints.same_tape_same_aims(before.puzzle, before.hinted_tape, before.taped, before.present)
-  hints.same_tape_same_aims(before.puzzle, before.hinted_tape, before.taped, after.present)
-  if before.hint is some(:peel(lid)) {
-    hints.peeling_leaves_fewer_to_peel(before.puzzle, before.hinted_tape, lid, after.taped)
+  if before.hint is some(Hint { tape, lid_to_peel, .. }) {
+    hints.same_tape_same_aims(before.puzzle, tape, before.taped, before.present)
+    hints.same_tape_same_aims(before.puzzle, tape, before.taped, after.present)
+    if lid_to_peel is some(lid) {
+      hints.peeling_leaves_fewer_to_peel(before.puzzle, tape, lid, after.taped)
+    }
   }
 }
