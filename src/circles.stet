@@ -8,14 +8,14 @@ import ./kitchenware { Lid, Pair }
 import ./search { lists_every_peace }
 import ./sides {
   Side, counts_members, elopes_by_wants, keeps_partnered, losers_pair_with_winners,
-  regrouping_leaves_nobody_out, same_places_same_peace,
+  regrouping_leaves_nobody_out, same_places_same_peace, same_things_are_single,
 }
 
 pub spec fn is_circle(from: Arrangement, pairs: [Pair]) -> Bool {
   pairs.size >= 2 and from.goes_round(pairs)
 }
 
-pub spec fn begins_with_first_lid(circle: [Pair]) -> Bool {
+spec fn begins_with_first_lid(circle: [Pair]) -> Bool {
   every pair in circle { Int(circle[0].lid) <= Int(pair.lid) }
 }
 
@@ -68,15 +68,18 @@ pub fn open_circles(
   present: Arrangement,
 ) -> List<List<Pair>> {
   proved require lists_every_peace(cupboard, peaces), cupboard.is_stable(present)
+  claim never panics
+  claim terminates
   claim every circle in result { is_open(cupboard, present, circle) }
   claim every circle: List<Pair> {
     if is_open(cupboard, present, circle) { result.has(circle) }
   }
 
   claim result.all_distinct(circle => circle)
+  claim reaches_every_neighbor(cupboard, present, result)
 
   neighbors = neighbors_of(cupboard, peaces, present)
-  found = neighbors.map(neighbor => first_circle(present, neighbor) else panic("neighbors differ"))
+  found = neighbors.map(neighbor => circle_to(cupboard, present, neighbor))
   proof each_neighbor_has_one_circle(cupboard, present, neighbors, found)
   found.sorted_by(circle => (not lids_move_up(cupboard, present, circle), Int(circle[0].lid)))
 }
@@ -116,10 +119,17 @@ fn are_neighbors(
     )
 }
 
-fn is_between(cupboard: Cupboard, from: Arrangement, middle: Arrangement, to: Arrangement) -> Bool {
+pub fn is_between(
+  cupboard: Cupboard,
+  from: Arrangement,
+  middle: Arrangement,
+  to: Arrangement,
+) -> Bool {
   claim result == lies_between(cupboard, from, middle, to)
 
   Lid.all.all(lid => {
+    // Most lids stay put, and looking up their places is the slow part.
+    if middle.container_of(lid) == from.container_of(lid) { return true }
     start = cupboard.regret_of(lid, from.container_of(lid))
     end = cupboard.regret_of(lid, to.container_of(lid))
     min(start, end) <= cupboard.regret_of(lid, middle.container_of(lid)) <= max(start, end)
@@ -127,17 +137,19 @@ fn is_between(cupboard: Cupboard, from: Arrangement, middle: Arrangement, to: Ar
 }
 
 // All peaceful arrangements leave the same things single, so two of them differ only by circles of
-// exchanges. Returns the one that begins with the first lid to move, or none if they're the same.
-pub fn first_circle(from: Arrangement, to: Arrangement) -> List<Pair>? {
+// exchanges. Returns the one that begins with the first lid to move.
+fn circle_to(cupboard: Cupboard, from: Arrangement, to: Arrangement) -> List<Pair> {
+  proved require cupboard.is_stable(from), is_neighbor(cupboard, from, to)
+  claim never panics
   claim terminates
-  claim (result is none) == every new in to.pairs { from.pairs.has(new) }
-  claim if result is some(pairs) {
-    is_circle(from, pairs) and every new in pairs { to.pairs.has(new) }
-  }
+  claim is_circle(from, result) and every new in result { to.pairs.has(new) }
+  claim begins_with_first_lid(result)
 
-  claim if result is some(pairs) { begins_with_first_lid(pairs) }
-
-  var pair = try to.pairs.difference(from.pairs).keys().min_by(new => Int(new.lid))
+  proof same_things_are_single(cupboard, from, to)
+  proof same_things_are_single(cupboard, to, from)
+  prove any new in to.pairs { not from.pairs.has(new) }
+  var pair = to.pairs.difference(from.pairs).keys().min_by(new => Int(new.lid))
+    else panic("neighbors differ")
   spec first = pair
   prove every new in to.pairs { from.pairs.has(new) or Int(first.lid) <= Int(new.lid) }
   var circle = List<Pair>()
@@ -156,9 +168,9 @@ pub fn first_circle(from: Arrangement, to: Arrangement) -> List<Pair>? {
     proof pigeonhole_in_range(circle, new => Int(new.lid), 0, Lid.all.size)
     prove circle.size <= Lid.all.size
     circle.push(pair)
-    prove if keeps_partnered(to, from) { from.lid_of(pair.container) is not none }
+    prove from.lid_of(pair.container) is not none
     lid = from.lid_of(pair.container) else panic("every peace covers the same containers")
-    prove if keeps_partnered(from, to) { to.container_of(lid) is not none }
+    prove to.container_of(lid) is not none
     container = to.container_of(lid) else panic("every peace uses the same lids")
     pair = Pair { lid, container }
   }

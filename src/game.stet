@@ -154,7 +154,7 @@ pub fn Game.circles(self) -> List<List<Pair>> {
     }
   }
 
-  claim if @hint?.step is some(:circle(shown)) { succeeds and result.has(shown) }
+  claim if @hint?.step is some(:circle(shown, _)) { succeeds and result.has(shown) }
 
   if not @puzzle.cupboard.is_peaceful(@present) { fail Refusal.no_peace }
   open_circles(@puzzle.cupboard, @puzzle.peaces, @present)

@@ -7,7 +7,7 @@ pub spec fn Step.suits(self, puzzle: Puzzle, present: Arrangement) -> Bool {
   match self {
     :nudge(pair) =>
       not cupboard.is_stable(present) and cupboard.fits(pair) and not present.pairs.has(pair)
-    :circle(pairs) => is_open(cupboard, present, pairs)
+    :circle(pairs, _) => is_open(cupboard, present, pairs)
       and every pair in pairs { cupboard.fits(pair) }
   }
 }
@@ -160,7 +160,7 @@ pub spec fn peel_helps(puzzle: Puzzle, tape: Arrangement, lid: Lid) -> Bool {
 pub spec fn Step.helps(self, puzzle: Puzzle, present: Arrangement, tape: Arrangement) -> Bool {
   match self {
     :nudge(pair) => nudge_helps(puzzle, present, tape, pair)
-    :circle(pairs) => circle_helps(puzzle, present, tape, pairs)
+    :circle(pairs, _) => circle_helps(puzzle, present, tape, pairs)
   }
 }
 

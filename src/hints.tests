@@ -12,9 +12,9 @@ fn untaped_step(puzzle: Puzzle, present: Arrangement) -> Step? {
 
 test "a circle can go down the lids' rankings, or up them" {
   expect untaped_step(soup_puzzle(), fixtures.best_for_lids())
-    == :circle(pairs([(:amber, :soup), (:bamboo, :pie), (:foil, :jam)]))
+    == :circle(pairs([(:amber, :soup), (:bamboo, :pie), (:foil, :jam)]), number: 1)
   expect untaped_step(soup_puzzle(), fixtures.best_for_containers())
-    == :circle(pairs([(:amber, :soup), (:foil, :jam), (:bamboo, :pie)]))
+    == :circle(pairs([(:amber, :soup), (:foil, :jam), (:bamboo, :pie)]), number: 1)
 }
 
 test "without peace, a hint builds on what the player has" {
@@ -50,10 +50,10 @@ fn expect_hints_win(puzzle: Puzzle, start: Arrangement) {
     expect not visited.has(present)
     visited.push(copy present)
     expect step.pairs().all(pair => puzzle.cupboard.fits(pair))
-    expect (step is :circle(_)) == puzzle.cupboard.is_peaceful(present)
-    if step is :circle(circle) {
+    expect (step is :circle(_, _)) == puzzle.cupboard.is_peaceful(present)
+    if step is :circle(circle, number) {
       expect_is_circle(puzzle.cupboard, present, circle)
-      expect circles.open_circles(puzzle.cupboard, puzzle.peaces, present).has(circle)
+      expect circles.open_circles(puzzle.cupboard, puzzle.peaces, present)[number - 1] == circle
     }
 
     present = present.after(step.pairs())
@@ -169,7 +169,7 @@ fn slow_step(game: Game) -> Step {
       .min_by(peace => places_apart(cupboard, present, peace))
     else panic("some circle gets nearer")
   at = neighbors.find(next) else panic("it's a neighbor")
-  :circle(game.circles()[at])
+  :circle(game.circles()[at], number: at + 1)
 }
 
 fn slow_hint(game: Game) -> Hint {

@@ -148,7 +148,7 @@ pub spec fn Game.can_follow(self) -> Bool {
   if shown.lid_to_peel is some(lid) { return @is_taped(lid) }
   match shown.step {
     :nudge(pair) => @tape_allows_joining([pair])
-    :circle(pairs) => @tape_allows_joining(pairs)
+    :circle(pairs, _) => @tape_allows_joining(pairs)
   }
 }
 
@@ -157,6 +157,6 @@ pub spec fn Game.has_followed(self, before: Game) -> Bool {
   if shown.lid_to_peel is some(lid) { return @has_peeled(before, lid) }
   match shown.step {
     :nudge(pair) => @has_put(before, [pair])
-    :circle(pairs) => @has_put(before, pairs)
+    :circle(pairs, _) => @has_put(before, pairs)
   }
 }

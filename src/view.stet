@@ -1,7 +1,7 @@
 // The words that the player reads. Each text is whole lines, without the last line feed.
 import unicode
 import ./arrangement { Arrangement }
-import ./circles { lids_move_up, open_circles }
+import ./circles { lids_move_up }
 import ./commands { Mistake }
 import ./cupboard { Cupboard }
 import ./demands { Demand }
@@ -189,16 +189,12 @@ pub fn hint_text(game: Game) -> Text {
       HINT: make peace first. Try the {pair.lid.name} lid on the {pair.container.title}.
       Type "follow", or "{pair.lid.name} {pair.container.name}".
       """
-    (none, :circle(pairs)) => circle_text(game, pairs)
+    (none, :circle(pairs, number)) => circle_text(game, pairs, number)
   }
 }
 
-fn circle_text(game: Game, circle: [Pair]) -> Text {
-  proved require game.puzzle.cupboard.is_stable(game.present)
-
+fn circle_text(game: Game, circle: [Pair], number: Int) -> Text {
   Game { puzzle, present, .. } = game
-  at = open_circles(puzzle.cupboard, puzzle.peaces, present).find_where(listed => listed == circle)
-    else panic("a hint's circle is open")
   exchanges = circle.map(pair => {
     holder = present.lid_of(pair.container) else panic("a circle only has covered containers")
     row: List<Text> = [pair.lid.name, "takes the {pair.container.title}", "from {holder.name}"]
@@ -213,7 +209,7 @@ fn circle_text(game: Game, circle: [Pair]) -> Text {
   }
 
   """
-    HINT: a circle of exchanges (circle {at + 1})
+    HINT: a circle of exchanges (circle {number})
     {details.join("\n")}
     {mood}, and still nobody elopes.
     Type "follow", or "swap {circle.map(pair => pair.lid.name).join(" ")}".

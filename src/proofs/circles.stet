@@ -13,6 +13,17 @@ spec fn lists_every_neighbor(
     and search.has_no_repeats(neighbors)
 }
 
+pub spec fn reaches_every_neighbor(
+  cupboard: Cupboard,
+  from: Arrangement,
+  circles: [List<Pair>],
+) -> Bool {
+  every other: Arrangement {
+    not is_neighbor(cupboard, from, other)
+      or any circle in circles { from.imagined_after(circle) == other }
+  }
+}
+
 pub proof fn equal_neighbors(
   cupboard: Cupboard,
   from: Arrangement,
@@ -98,7 +109,7 @@ proof fn only_listed_peaces_come_between(
   }
 }
 
-pub proof fn circle_to_a_neighbor_is_open(
+proof fn circle_to_a_neighbor_is_open(
   cupboard: Cupboard,
   from: Arrangement,
   circle: [Pair],
@@ -136,6 +147,7 @@ proof fn each_neighbor_has_one_circle(
   }
 
   claim found.all_distinct(circle => circle)
+  claim reaches_every_neighbor(cupboard, from, found)
 
   prove every at, circle in found {
     from.imagined_after(circle) == neighbors[at] and is_open(cupboard, from, circle)
@@ -220,7 +232,7 @@ proof fn gaps_add_up(cupboard: Cupboard, from: Arrangement, middle: Arrangement,
 }
 
 // If the goal isn't a neighbor, some nearer peace is on the way to it.
-pub proof fn some_neighbor_is_on_the_way(
+proof fn some_neighbor_is_on_the_way(
   cupboard: Cupboard,
   peaces: [Arrangement],
   from: Arrangement,
@@ -255,6 +267,31 @@ pub proof fn some_neighbor_is_on_the_way(
     } by {
       between_is_nearer(cupboard, from, third, goal)
       some_neighbor_is_on_the_way(cupboard, peaces, from, third)
+    }
+  }
+}
+
+pub proof fn some_circle_is_on_the_way(
+  cupboard: Cupboard,
+  peaces: [Arrangement],
+  from: Arrangement,
+  listed: [List<Pair>],
+  goal: Arrangement,
+) {
+  require lists_every_peace(cupboard, peaces), reaches_every_neighbor(cupboard, from, listed)
+  require cupboard.is_stable(from), cupboard.is_stable(goal), from != goal
+
+  claim any circle in listed {
+    lies_between(cupboard, from, from.imagined_after(circle), goal)
+  }
+
+  some_neighbor_is_on_the_way(cupboard, peaces, from, goal)
+  if peaces.first_where(
+    peace => is_neighbor(cupboard, from, peace) and lies_between(cupboard, from, peace, goal)
+  ) is some(neighbor) {
+    if listed.first_where(circle => from.imagined_after(circle) == neighbor) is some(circle) {
+      equals_stand_alike(cupboard, neighbor, from.imagined_after(circle), goal)
+      prove lies_between(cupboard, from, from.imagined_after(circle), goal)
     }
   }
 }

@@ -38,78 +38,10 @@ proof fn pair_of_the_nearest_peace_helps(
   }
 }
 
-// Following the circle keeps the peace, and gets nearer to the goal.
-spec fn is_toward(
-  cupboard: Cupboard,
-  from: Arrangement,
-  circle: [Pair],
-  goal: Arrangement,
-) -> Bool {
-  opaque
+proof fn only_a_win_equals_a_win(puzzle: Puzzle, other: Arrangement, win: Arrangement) {
+  require is_solution(puzzle.cupboard, puzzle.demands, win)
 
-  every next: Arrangement {
-    not from.becomes(circle, next)
-      or (cupboard.is_stable(next) and cupboard.gap(next, goal) < cupboard.gap(from, goal))
-  }
-}
-
-spec fn is_nearer_neighbor(
-  cupboard: Cupboard,
-  from: Arrangement,
-  next: Arrangement,
-  goal: Arrangement,
-) -> Bool {
-  is_neighbor(cupboard, from, next) and cupboard.gap(next, goal) < cupboard.gap(from, goal)
-}
-
-spec fn is_part_of(from: Arrangement, circle: [Pair], to: Arrangement) -> Bool {
-  is_circle(from, circle) and every pair in circle { to.pairs.has(pair) }
-}
-
-proof fn neighbor_has_a_new_pair(cupboard: Cupboard, from: Arrangement, to: Arrangement) {
-  require cupboard.is_stable(from), is_neighbor(cupboard, from, to)
-
-  claim any new in to.pairs { not from.pairs.has(new) }
-}
-
-proof fn some_neighbor_is_nearer_the_win(puzzle: Puzzle, from: Arrangement, goal: Arrangement) {
-  require puzzle.cupboard.is_stable(from), not is_solution(puzzle.cupboard, puzzle.demands, from)
-  require is_solution(puzzle.cupboard, puzzle.demands, goal)
-
-  claim any peace in puzzle.peaces { is_nearer_neighbor(puzzle.cupboard, from, peace, goal) }
-
-  cupboard = puzzle.cupboard
-  some_neighbor_is_on_the_way(cupboard, puzzle.peaces, from, goal)
-  prove every peace in puzzle.peaces {
-    if is_neighbor(cupboard, from, peace) and lies_between(cupboard, from, peace, goal) {
-      is_nearer_neighbor(cupboard, from, peace, goal)
-    }
-  } by {
-    between_is_nearer(cupboard, from, peace, goal)
-  }
-}
-
-proof fn circle_of_a_neighbor_is_toward(
-  cupboard: Cupboard,
-  from: Arrangement,
-  circle: [Pair],
-  neighbor: Arrangement,
-  goal: Arrangement,
-) {
-  require cupboard.is_stable(from),
-    is_nearer_neighbor(cupboard, from, neighbor, goal),
-    is_part_of(from, circle, neighbor)
-
-  claim from.becomes(circle, neighbor) and is_toward(cupboard, from, circle, goal)
-
-  one_circle_reaches_a_neighbor(cupboard, from, circle, neighbor)
-  prove every next: Arrangement {
-    if from.becomes(circle, next) {
-      cupboard.is_stable(next) and cupboard.gap(next, goal) < cupboard.gap(from, goal)
-    }
-  } by {
-    equals_stand_alike(cupboard, neighbor, next, goal)
-  }
+  claim other != win or is_solution(puzzle.cupboard, puzzle.demands, other)
 }
 
 proof fn circle_toward_the_nearest_win_helps(
@@ -121,9 +53,7 @@ proof fn circle_toward_the_nearest_win_helps(
 ) {
   require every held in tape.pairs { from.pairs.has(held) }
   require lies_between(puzzle.cupboard, from, from.imagined_after(circle), goal)
-  require puzzle.cupboard.is_stable(from),
-    is_circle(from, circle),
-    is_toward(puzzle.cupboard, from, circle, goal)
+  require puzzle.cupboard.is_stable(from), is_open(puzzle.cupboard, from, circle)
   require any peace in puzzle.peaces { identical(peace, goal) }
   require is_best_win(puzzle, tape, goal)
   require puzzle.cupboard.gap(from, goal) == places_to_win(puzzle, from, tape)
@@ -132,7 +62,16 @@ proof fn circle_toward_the_nearest_win_helps(
     and every pair in circle { puzzle.cupboard.fits(pair) }
 
   only_the_circle_moves(from, circle)
-  prove puzzle.cupboard.is_stable(from.imagined_after(circle))
+  open_circle_keeps_the_peace(puzzle.cupboard, from, circle)
+  between_is_nearer(puzzle.cupboard, from, from.imagined_after(circle), goal)
+  prove every next: Arrangement {
+    if from.becomes(circle, next) {
+      puzzle.cupboard.gap(next, goal) < puzzle.cupboard.gap(from, goal)
+    }
+  } by {
+    equals_stand_alike(puzzle.cupboard, from.imagined_after(circle), next, goal)
+  }
+
   prove every next: Arrangement {
     if from.becomes(circle, next) { favors_one_side(puzzle.cupboard, from, next, circle) }
   } by {
@@ -210,135 +149,4 @@ proof fn spreads(gains: [Int], start: Int, end: Int) {
   claim gains[following(end, gains.size)] > 0
 
   if start < end { spreads(gains, start, end - 1) }
-}
-
-spec fn reaches_each_nearer_neighbor(
-  puzzle: Puzzle,
-  from: Arrangement,
-  helpful: [List<Pair>],
-  goal: Arrangement,
-) -> Bool {
-  every peace in puzzle.peaces {
-    not is_nearer_neighbor(puzzle.cupboard, from, peace, goal)
-      or any circle in helpful { from.becomes(circle, peace) }
-  }
-}
-
-// Some neighbor is on the way both to the circle's peace and to the goal. Its circle would be
-// gentler, unless it's the same one.
-proof fn gentlest_circle_is_open(
-  puzzle: Puzzle,
-  from: Arrangement,
-  helpful: [List<Pair>],
-  gentlest: [Pair],
-  goal: Arrangement,
-) {
-  require puzzle.cupboard.is_stable(from), puzzle.cupboard.is_stable(goal)
-  require is_circle(from, gentlest), begins_with_first_lid(gentlest)
-  require is_toward(puzzle.cupboard, from, gentlest, goal)
-  require reaches_each_nearer_neighbor(puzzle, from, helpful, goal)
-  require every circle in helpful {
-    puzzle.cupboard.gap(from, from.imagined_after(gentlest))
-      <= puzzle.cupboard.gap(from, from.imagined_after(circle))
-  }
-
-  claim is_open(puzzle.cupboard, from, gentlest)
-  claim lies_between(puzzle.cupboard, from, from.imagined_after(gentlest), goal)
-
-  cupboard = puzzle.cupboard
-  next = from.imagined_after(gentlest)
-  some_neighbor_is_on_both_ways(puzzle, from, next, goal)
-  if puzzle.peaces.first_where(
-    peace => is_nearer_neighbor(cupboard, from, peace, goal)
-      and lies_between(cupboard, from, peace, next)
-      and lies_between(cupboard, from, peace, goal)
-  ) is some(neighbor) {
-    if helpful.first_where(circle => from.becomes(circle, neighbor)) is some(circle) {
-      equals_stand_alike(cupboard, neighbor, from.imagined_after(circle), from)
-    }
-
-    prove cupboard.gap(from, next) <= cupboard.gap(from, neighbor)
-    between_is_nearer(cupboard, from, neighbor, next)
-    circle_to_a_neighbor_is_open(cupboard, from, gentlest, neighbor)
-    equals_stand_alike(cupboard, neighbor, next, from)
-  }
-}
-
-proof fn some_neighbor_is_on_both_ways(
-  puzzle: Puzzle,
-  from: Arrangement,
-  next: Arrangement,
-  goal: Arrangement,
-) {
-  require puzzle.cupboard.is_stable(from),
-    puzzle.cupboard.is_stable(next),
-    puzzle.cupboard.is_stable(goal)
-  require puzzle.cupboard.gap(next, goal) < puzzle.cupboard.gap(from, goal)
-
-  claim any peace in puzzle.peaces {
-    is_nearer_neighbor(puzzle.cupboard, from, peace, goal)
-      and lies_between(puzzle.cupboard, from, peace, next)
-      and lies_between(puzzle.cupboard, from, peace, goal)
-  }
-
-  cupboard = puzzle.cupboard
-  nearer = cupboard.lids.entry_list().first_where(
-    entry => cupboard.lid_gain(entry.key, next, goal).abs()
-      < cupboard.lid_gain(entry.key, from, goal).abs()
-  )
-  prove nearer is not none
-  if nearer is some(entry) {
-    side = if cupboard.lid_gain(entry.key, from, goal) > 0 { Side.lids } else { Side.containers }
-    parting = fork(side, cupboard, from, next, goal)
-    prove cupboard.is_stable(parting)
-        and cupboard.lid_gain(entry.key, from, parting) != 0
-        and lies_between(cupboard, from, parting, next)
-        and lies_between(cupboard, from, parting, goal) by {
-      fork_is_on_both_ways(side, cupboard, from, next, goal)
-    }
-
-    if from == parting { equals_stand_alike(cupboard, from, parting, from) }
-    some_neighbor_is_on_the_way(cupboard, puzzle.peaces, from, parting)
-    if puzzle.peaces.first_where(
-      peace => is_neighbor(cupboard, from, peace) and lies_between(cupboard, from, peace, parting)
-    ) is some(neighbor) {
-      prove lies_between(cupboard, from, neighbor, next)
-      between_is_nearer(cupboard, from, neighbor, goal)
-    }
-  }
-}
-
-// The peace in which this side has gained just what it gains on both ways.
-spec fn fork(
-  side: Side,
-  cupboard: Cupboard,
-  from: Arrangement,
-  a: Arrangement,
-  b: Arrangement,
-) -> Arrangement {
-  side.pick(cupboard, from, side.other().pick(cupboard, a, b))
-}
-
-proof fn fork_is_on_both_ways(
-  side: Side,
-  cupboard: Cupboard,
-  from: Arrangement,
-  a: Arrangement,
-  b: Arrangement,
-) {
-  require cupboard.is_stable(from), cupboard.is_stable(a), cupboard.is_stable(b)
-
-  claim cupboard.is_stable(fork(side, cupboard, from, a, b))
-  claim every lid: Lid {
-    cupboard.lid_gain(lid, from, fork(side, cupboard, from, a, b)) == match side {
-      :lids => max(0, min(cupboard.lid_gain(lid, from, a), cupboard.lid_gain(lid, from, b)))
-      :containers => min(0, max(cupboard.lid_gain(lid, from, a), cupboard.lid_gain(lid, from, b)))
-    }
-  }
-
-  worse = side.other().pick(cupboard, a, b)
-  pick_is_peaceful(side.other(), cupboard, a, b)
-  pick_is_peaceful(side, cupboard, from, worse)  // The fork is a pick from two peaces too.
-  pick_moves_the_lids(side.other(), cupboard, a, b)
-  pick_moves_the_lids(side, cupboard, from, worse)
 }

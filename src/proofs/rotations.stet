@@ -297,7 +297,7 @@ proof fn someone_moves_down(cupboard: Cupboard, from: Arrangement, goal: Arrange
   }
 }
 
-pub proof fn one_circle_reaches_a_neighbor(
+proof fn one_circle_reaches_a_neighbor(
   cupboard: Cupboard,
   from: Arrangement,
   circle: [Pair],

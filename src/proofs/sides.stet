@@ -177,7 +177,7 @@ pub proof fn regrouping_leaves_nobody_out(
 }
 
 // Each member of this side gets the better of its two partners.
-pub spec fn Side.pick(self, cupboard: Cupboard, from: Arrangement, to: Arrangement) -> Arrangement {
+spec fn Side.pick(self, cupboard: Cupboard, from: Arrangement, to: Arrangement) -> Arrangement {
   opaque
 
   claim from.becomes(@losses(cupboard, to, from), result)
@@ -208,7 +208,7 @@ proof fn picks_never_clash(side: Side, cupboard: Cupboard, from: Arrangement, to
 }
 
 // This is Conway's lattice theorem. Any two who would elope now would have in one of the peaces.
-pub proof fn pick_is_peaceful(side: Side, cupboard: Cupboard, from: Arrangement, to: Arrangement) {
+proof fn pick_is_peaceful(side: Side, cupboard: Cupboard, from: Arrangement, to: Arrangement) {
   require cupboard.is_stable(from), cupboard.is_stable(to)
 
   claim cupboard.is_stable(side.pick(cupboard, from, to))
@@ -233,16 +233,11 @@ pub proof fn pick_is_peaceful(side: Side, cupboard: Cupboard, from: Arrangement,
 }
 
 // When the containers pick, each lid gets the worse of its two partners.
-pub spec fn Side.picked_gain(self, gain: Int) -> Int {
+spec fn Side.picked_gain(self, gain: Int) -> Int {
   if self is :lids { max(gain, 0) } else { min(gain, 0) }
 }
 
-pub proof fn pick_moves_the_lids(
-  side: Side,
-  cupboard: Cupboard,
-  from: Arrangement,
-  to: Arrangement,
-) {
+proof fn pick_moves_the_lids(side: Side, cupboard: Cupboard, from: Arrangement, to: Arrangement) {
   require cupboard.is_stable(from), cupboard.is_stable(to)
 
   claim every lid: Lid {
