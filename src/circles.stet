@@ -128,11 +128,10 @@ pub fn is_between(
   claim result == lies_between(cupboard, from, middle, to)
 
   Lid.all.all(lid => {
-    // Most lids stay put, and looking up their places is the slow part.
-    if middle.container_of(lid) == from.container_of(lid) { return true }
-    start = cupboard.regret_of(lid, from.container_of(lid))
-    end = cupboard.regret_of(lid, to.container_of(lid))
-    min(start, end) <= cupboard.regret_of(lid, middle.container_of(lid)) <= max(start, end)
+    (start, here, end) = (from.container_of(lid), middle.container_of(lid), to.container_of(lid))
+    if here == start or here == end { return true }  // This saves searching the lid's ranking.
+    (first, last) = (cupboard.regret_of(lid, start), cupboard.regret_of(lid, end))
+    min(first, last) <= cupboard.regret_of(lid, here) <= max(first, last)
   })
 }
 
