@@ -117,7 +117,7 @@ pub spec fn following(at: Int, size: Int) -> Int {
 
 // Returns the new pairs when each lid takes the next one's container, and the last takes the
 // first's.
-pub fn exchanged(circle: [Pair]) -> List<Pair> {
+pub fn swapped(circle: [Pair]) -> List<Pair> {
   claim result.size == circle.size
   claim every at in 0..circle.size {
     result[at].lid == circle[at].lid

@@ -14,7 +14,7 @@ test "lifting a lid uncovers only its container" {
   expect arrangement == arranged([(:cork, :jam)])
 }
 
-test "in an exchange, each lid takes the next one's container" {
-  expect exchanged(pairs([(:amber, :soup), (:cork, :jam), (:foil, :pie)]))
+test "in a swap, each lid takes the next one's container" {
+  expect swapped(pairs([(:amber, :soup), (:cork, :jam), (:foil, :pie)]))
     == pairs([(:amber, :jam), (:cork, :pie), (:foil, :soup)])
 }

@@ -1,4 +1,4 @@
-import ./arrangement { exchanged }
+import ./arrangement { swapped }
 import ./fixtures { Pick, lid_place, love_triangle, pairs, random_cupboard }
 import ./levels { Level }
 import ./puzzle { Puzzle }
@@ -23,7 +23,7 @@ test "the circle in which the lids move up comes first" {
 // Every circle that fits and begins with these pairs' lids, with its alphabetically first in front.
 fn circles_from(cupboard: Cupboard, present: Arrangement, start: [Pair]) -> List<List<Pair>> {
   var found = List<List<Pair>>()
-  if start.size >= 2 { found.push(exchanged(start)) }
+  if start.size >= 2 { found.push(swapped(start)) }
   for held in present.pairs {
     taken = Pair { lid: start[start.size - 1].lid, container: held.container }
     if held.lid.name > start[0].lid.name and not start.has(held) and cupboard.fits(taken) {

@@ -5,7 +5,7 @@ import ./sides { Side }
 
 pub type Command =
   | put(List<Pair>)
-  | exchange(List<Lid>)
+  | swap(List<Lid>)
   | lift(Lid)
   | tape(Lid)
   | peel(Lid)
@@ -87,7 +87,7 @@ pub fn parse(line: Str) -> Command {
     ["lift", ..] => :lift(parse_lid(words[1..]) else fail Mistake.bad_lift)
     ["tape", ..] => :tape(parse_lid(words[1..]) else fail Mistake.bad_tape)
     ["peel", ..] => :peel(parse_lid(words[1..]) else fail Mistake.bad_peel)
-    ["swap", ..] => :exchange(parse_circle(words[1..]) else fail Mistake.bad_swap)
+    ["swap", ..] => :swap(parse_lids(words[1..]) else fail Mistake.bad_swap)
     else => :put(parse_pairs(words) else fail Mistake.not_understood)
   }
 }
@@ -135,7 +135,7 @@ fn parse_pairs(words: [Str]) -> List<Pair>? {
   if pairs.size >= 1 { pairs } else { none }
 }
 
-fn parse_circle(words: [Str]) -> List<Lid>? {
+fn parse_lids(words: [Str]) -> List<Lid>? {
   var lids = List<Lid>()
   for name in names_in(words) { lids.push(try lid_named(name)) }
   if lids.size >= 2 { lids } else { none }

@@ -15,7 +15,7 @@ test "no name or abbreviation is mistaken for a command or a filler" (pair: Pair
 }
 
 expect parse("a s,c j") == :put(pairs([(:amber, :soup), (:cork, :jam)]))
-expect parse("swap a, cork and f") == :exchange([:amber, :cork, :foil])
+expect parse("swap a, cork and f") == :swap([:amber, :cork, :foil])
 expect parse("lift the hinged lid") == :lift(:hinged)
 expect parse("Tape the hinged lid") == :tape(:hinged) and parse("peel, h") == :peel(:hinged)
 expect parse("new") == :deal(none) and parse("new 3") == :deal(:office)
@@ -71,7 +71,7 @@ fn asks_for(line: Str, command: Command) -> Bool {
   match command {
     :put(joined) =>
       names_just(words, joined.map(pair => pair.lid), joined.map(pair => pair.container))
-    :exchange(lids) => words[0] == "swap" and names_just(words[1..], lids, [])
+    :swap(lids) => words[0] == "swap" and names_just(words[1..], lids, [])
     :lift(lid) => words[0] == "lift" and names_just(words[1..], [lid], [])
     :tape(lid) => words[0] == "tape" and names_just(words[1..], [lid], [])
     :peel(lid) => words[0] == "peel" and names_just(words[1..], [lid], [])

@@ -1,7 +1,7 @@
 // One puzzle in play: the player's moves and tape, and the hints that they've seen.
-part moves, proofs/game
+part move_specs, proofs/game
 
-import ./arrangement { Arrangement, exchanged, following }
+import ./arrangement { Arrangement, swapped, following }
 import ./circles { is_open, open_circle_keeps_the_peace, open_circles }
 import ./cupboard { Cupboard }
 import ./demands { is_solution }
@@ -76,9 +76,9 @@ fn check_fit(cupboard: Cupboard, pair: Pair) {
 }
 
 // Each lid takes the next one's container, and the last takes the first's.
-pub fn Game.exchange(edit self, lids: [Lid]) {
-  claim succeeds == (old self).can_exchange(lids)
-  claim if succeeds { @has_exchanged(old self, lids) } else { identical(self, old self) }
+pub fn Game.swap(edit self, lids: [Lid]) {
+  claim succeeds == (old self).can_swap(lids)
+  claim if succeeds { @has_swapped(old self, lids) } else { identical(self, old self) }
 
   var circle = List<Pair>()
   for done, lid in lids {
@@ -95,7 +95,7 @@ pub fn Game.exchange(edit self, lids: [Lid]) {
     circle.push(pair)
   }
 
-  pairs = exchanged(circle)
+  pairs = swapped(circle)
   proof arrangement.only_the_circle_moves(@present, pairs)
   prove every pair: Pair {
     lids.has(pair.lid) or @present.has_after(pairs, pair) == @present.pairs.has(pair)

@@ -12,20 +12,20 @@ test "one bad pair refuses the whole move" {
   expect game.present == Arrangement() and game.past.is_empty()
 }
 
-test "an exchange is one move, and can win" {
+test "a swap is one move, and can win" {
   var game = game_at(best_for_lids())
-  game.exchange([:amber, :bamboo, :foil])
+  game.swap([:amber, :bamboo, :foil])
   expect game.present == compromise() and game.is_won()
   game.undo()
   expect game.present == best_for_lids() and not game.is_won()
 }
 
-test "an exchange takes different lids, each on a container" {
+test "a swap takes different lids, each on a container" {
   var game = game_at(best_for_lids())
   game.lift(:foil)
-  expect game.exchange([:amber, :foil]) fails :loose_lid(:foil)
-  expect game.exchange([:amber, :iron]) fails :no_such_lid(:iron)
-  expect game.exchange([:amber, :bamboo, :amber]) fails :repeated_lid(:amber)
+  expect game.swap([:amber, :foil]) fails :loose_lid(:foil)
+  expect game.swap([:amber, :iron]) fails :no_such_lid(:iron)
+  expect game.swap([:amber, :bamboo, :amber]) fails :repeated_lid(:amber)
   expect game.present == arranged([(:amber, :jam), (:bamboo, :soup)])
 }
 
@@ -97,7 +97,7 @@ test "no move takes a taped lid off its container, until it's peeled" {
   expect game.put(pairs([(:foil, :jam)])) fails :taped_lid(:foil)
   expect game.put(pairs([(:amber, :pie)])) fails :taped_lid(:foil)
   expect game.lift(:foil) fails :taped_lid(:foil)
-  expect game.exchange([:foil, :bamboo]) fails :taped_lid(:bamboo)
+  expect game.swap([:foil, :bamboo]) fails :taped_lid(:bamboo)
   expect game.propose(:containers) fails :taped_lid(:bamboo)
   expect game.take_circle(1) fails :taped_lid(:bamboo)
   expect game.follow_hint() fails :taped_lid(:bamboo)
@@ -125,10 +125,10 @@ test "the other refusals come before the tape's" {
   var game = game_at(best_for_lids())
   game.tape(:amber)
   expect game.take_circle(2) fails :no_such_circle
-  expect game.exchange([:amber, :bamboo, :amber]) fails :repeated_lid(:amber)
+  expect game.swap([:amber, :bamboo, :amber]) fails :repeated_lid(:amber)
   expect game.put(pairs([(:amber, :soup), (:foil, :tea)])) fails :no_such_container(:tea)
   game.lift(:foil)
-  expect game.exchange([:amber, :foil]) fails :loose_lid(:foil)
+  expect game.swap([:amber, :foil]) fails :loose_lid(:foil)
   expect game.take_circle(1) fails :no_peace
 }
 

@@ -119,7 +119,7 @@ data Couple { lid: Text, container: Text }
 
 type Move =
   | put(List<Couple>)
-  | exchange(List<Text>)
+  | swap(List<Text>)
   | lift(Text)
   | tape(Text)
   | peel(Text)
@@ -130,7 +130,7 @@ type Move =
 fn Move.typed(self) -> Text {
   match self {
     :put(couples) => couples.map(couple => "{couple.lid} {couple.container}").join(", ")
-    :exchange(lids) => "swap {lids.join(" ")}"
+    :swap(lids) => "swap {lids.join(" ")}"
     :lift(lid) => "lift {lid}"
     :tape(lid) => "tape {lid}"
     :peel(lid) => "peel {lid}"
@@ -178,7 +178,7 @@ fn Record.outcome(self, move: Move) -> Set<Couple>? {
 
       next
     }
-    :exchange(lids) => {
+    :swap(lids) => {
       if Set.of(lids).size < lids.size { return none }
       var joined = List<Couple>()
       for at, lid in lids {
@@ -411,7 +411,7 @@ fn Record.ask(edit self, edit session: Session) -> Move? {
     listed = @read_list(session.answer("circles"))
     expect listed.find_where(circle => circle == advice) is some(at)
       and hint.lines()[0].ends_with("(circle {at + 1})")
-    move = :exchange(advice.map(couple => couple.lid))
+    move = :swap(advice.map(couple => couple.lid))
   } else {
     [_, "make", "peace", "first.", "Try", "the", lid, "lid", "on", "the", container, ..] =
       hint.words().list() else panic("unknown hint: {hint}")
@@ -461,7 +461,7 @@ fn Record.win_by_hints(edit self, edit session: Session, edit rng: Rng) {
   for _ in 0..100 {
     move = @ask(edit session) else break
     @play(edit session, if rng.chance(0.5) { move } else { :follow })
-    if move is :exchange(_) { expect not session.answer("look").contains("ELOPING") }
+    if move is :swap(_) { expect not session.answer("look").contains("ELOPING") }
   }
 
   expect session.answer("look").contains("YOU WIN")
@@ -483,7 +483,7 @@ fn random_move(lids: [Row], edit rng: Rng) -> Move {
   match rng.below(20) {
     0..=5 => :put(couples[..1])
     6..=8 => :put(couples)
-    9..=11 => :exchange(couples.map(couple => couple.lid))
+    9..=11 => :swap(couples.map(couple => couple.lid))
     12 | 13 => :lift(couples[0].lid)
     14..=16 => :undo
     17 | 18 => :follow

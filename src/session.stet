@@ -18,7 +18,7 @@ pub fn Session.welcome(self) -> Text { "THE LIDS WANT A DIVORCE\n\n{commands.hel
 spec fn Session.allows(self, command: Command) -> Bool {
   match command {
     :put(pairs) => @game.can_put(pairs)
-    :exchange(lids) => @game.can_exchange(lids)
+    :swap(lids) => @game.can_swap(lids)
     :lift(lid) => @game.can_lift(lid)
     :tape(lid) | :peel(lid) => @game.is_on_something(lid)
     :propose(side) => @game.can_propose(side)
@@ -52,7 +52,7 @@ spec fn Session.is_where_asked(self, before: Session, command: Command) -> Bool 
 spec fn Session.has_obeyed(self, before: Session, command: Command) -> Bool {
   @is_where_asked(before, command) and match command {
     :put(pairs) => @game.has_put(before.game, pairs)
-    :exchange(lids) => @game.has_exchanged(before.game, lids)
+    :swap(lids) => @game.has_swapped(before.game, lids)
     :lift(lid) => @game.has_lifted(before.game, lid)
     :tape(lid) => @game.has_taped(before.game, lid)
     :peel(lid) => @game.has_peeled(before.game, lid)
@@ -96,7 +96,7 @@ fn Session.obey(edit self, command: Command) -> Text {
 
   match command {
     :put(pairs) => @game.put(pairs)
-    :exchange(lids) => @game.exchange(lids)
+    :swap(lids) => @game.swap(lids)
     :lift(lid) => @game.lift(lid)
     :tape(lid) => @game.tape(lid)
     :peel(lid) => @game.peel(lid)

@@ -2,7 +2,7 @@
 // are written around a history of exchanges. Each lid ranks its partners from first to last, and
 // each container from last to first, which makes every arrangement in the history peaceful.
 import random { Rng }
-import ./arrangement { Arrangement, exchanged }
+import ./arrangement { Arrangement, swapped }
 import ./cupboard { Cupboard }
 import ./kitchenware { Container, Lid, Pair }
 import ./levels { Level }
@@ -79,7 +79,7 @@ fn write_history(edit cupboard: Cupboard, first_pairs: [Pair], edit rng: Rng) ->
       history.push(present)
     }
 
-    proposed = exchanged(rng.sample(present.pairs.keys(), rng.between(2, longest_circle)))
+    proposed = swapped(rng.sample(present.pairs.keys(), rng.between(2, longest_circle)))
   }
 
   history

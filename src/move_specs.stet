@@ -1,4 +1,5 @@
-// When each move is allowed, and what it does. The game's and the session's claims use these.
+// What the game's and the session's claims say of each move: when it's allowed, and what it does.
+// None of this runs. The moves themselves are in game.stet.
 part of game
 
 pub spec fn Game.is_fresh(self) -> Bool {
@@ -38,7 +39,7 @@ pub spec fn Game.has_put(self, before: Game, pairs: [Pair]) -> Bool {
   @is_one_move_from(before) and before.present.becomes(pairs, @present)
 }
 
-pub spec fn Game.can_exchange(self, lids: [Lid]) -> Bool {
+pub spec fn Game.can_swap(self, lids: [Lid]) -> Bool {
   every at in 0..lids.size {
     not lids[..at].has(lids[at])
       and (lids.size == 1 or not @is_taped(lids[at]))
@@ -47,7 +48,7 @@ pub spec fn Game.can_exchange(self, lids: [Lid]) -> Bool {
   }
 }
 
-pub spec fn Game.has_exchanged(self, before: Game, lids: [Lid]) -> Bool {
+pub spec fn Game.has_swapped(self, before: Game, lids: [Lid]) -> Bool {
   @is_one_move_from(before)
     and (every at in 0..lids.size {
       @present.container_of(lids[at]) == before.present.container_of(lids[following(at, lids.size)])
