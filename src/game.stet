@@ -289,7 +289,7 @@ pub fn follow_hints_to_the_end(edit game: Game) {
   claim every win: Arrangement {
     if is_solution(game.puzzle.cupboard, game.puzzle.demands, win) {
       (old game).taped.pairs.size - game.taped.pairs.size
-        <= hints.missing_pairs(win, (old game).taped)
+        <= hints.peels_to_reach((old game).taped, win)
     }
   }
 

@@ -34,8 +34,14 @@ spec fn lists_just(
     }
 }
 
-pub spec fn missing_pairs(from: Arrangement, to: Arrangement) -> Int {
+// How many of the pairs in `to` are still to be made.
+spec fn missing_pairs(from: Arrangement, to: Arrangement) -> Int {
   to.pairs.count(pair => not from.pairs.has(pair))
+}
+
+// How many taped lids the win doesn't keep on the containers that they're taped to.
+pub spec fn peels_to_reach(tape: Arrangement, win: Arrangement) -> Int {
+  tape.pairs.count(pair => not win.pairs.has(pair))
 }
 
 // How many taped lids a best win doesn't keep.
@@ -44,25 +50,29 @@ pub spec fn fewest_peels(puzzle: Puzzle, tape: Arrangement) -> Int {
 
   claim result >= 0
   claim every peace in puzzle.peaces {
-    not is_solution(puzzle.cupboard, puzzle.demands, peace) or result <= missing_pairs(peace, tape)
+    not is_solution(puzzle.cupboard, puzzle.demands, peace) or result <= peels_to_reach(tape, peace)
   }
 
   claim any peace in puzzle.peaces {
-    is_solution(puzzle.cupboard, puzzle.demands, peace) and result == missing_pairs(peace, tape)
+    is_solution(puzzle.cupboard, puzzle.demands, peace) and result == peels_to_reach(tape, peace)
   }
 
   solutions = puzzle.peaces.filter(peace => is_solution(puzzle.cupboard, puzzle.demands, peace))
-  least(solutions.map(solution => missing_pairs(solution, tape)))
+  least(solutions.map(solution => peels_to_reach(tape, solution)))
 }
 
 // No other win keeps more taped lids.
 spec fn is_best_win(puzzle: Puzzle, tape: Arrangement, win: Arrangement) -> Bool {
   is_solution(puzzle.cupboard, puzzle.demands, win)
-    and missing_pairs(win, tape) == fewest_peels(puzzle, tape)
+    and peels_to_reach(tape, win) == fewest_peels(puzzle, tape)
 }
 
-// It keeps every taped lid that some one best win keeps, which is called the good tape.
-pub spec fn keeps_good_tape(puzzle: Puzzle, tape: Arrangement, arrangement: Arrangement) -> Bool {
+// It keeps every taped lid that some one best win keeps.
+pub spec fn keeps_tape_of_a_best_win(
+  puzzle: Puzzle,
+  tape: Arrangement,
+  arrangement: Arrangement,
+) -> Bool {
   opaque
 
   any win in puzzle.peaces {
@@ -71,20 +81,20 @@ pub spec fn keeps_good_tape(puzzle: Puzzle, tape: Arrangement, arrangement: Arra
   }
 }
 
-// How many pairs are missing of the nearest peace that keeps the good tape.
+// How many pairs are missing of the nearest peace that keeps the tape of a best win.
 pub spec fn pairs_to_peace(puzzle: Puzzle, from: Arrangement, tape: Arrangement) -> Int {
   opaque
 
   claim result >= 0
   claim every peace in puzzle.peaces {
-    not keeps_good_tape(puzzle, tape, peace) or result <= missing_pairs(from, peace)
+    not keeps_tape_of_a_best_win(puzzle, tape, peace) or result <= missing_pairs(from, peace)
   }
 
   claim any peace in puzzle.peaces {
-    keeps_good_tape(puzzle, tape, peace) and result == missing_pairs(from, peace)
+    keeps_tape_of_a_best_win(puzzle, tape, peace) and result == missing_pairs(from, peace)
   }
 
-  aims = puzzle.peaces.filter(peace => keeps_good_tape(puzzle, tape, peace))
+  aims = puzzle.peaces.filter(peace => keeps_tape_of_a_best_win(puzzle, tape, peace))
   least(aims.map(peace => missing_pairs(from, peace)))
 }
 
@@ -123,7 +133,7 @@ spec fn favors_one_side(
 spec fn nudge_helps(puzzle: Puzzle, present: Arrangement, tape: Arrangement, pair: Pair) -> Bool {
   every next: Arrangement {
     not present.becomes([pair], next)
-      or (keeps_good_tape(puzzle, tape, next)
+      or (keeps_tape_of_a_best_win(puzzle, tape, next)
         and pairs_to_peace(puzzle, next, tape) < pairs_to_peace(puzzle, present, tape))
   }
 }
@@ -138,7 +148,7 @@ spec fn circle_helps(
     not present.becomes(circle, next)
       or (puzzle.cupboard.is_stable(next)
         and favors_one_side(puzzle.cupboard, present, next, circle)
-        and keeps_good_tape(puzzle, tape, next)
+        and keeps_tape_of_a_best_win(puzzle, tape, next)
         and places_to_win(puzzle, next, tape) < places_to_win(puzzle, present, tape))
   }
 }
@@ -156,7 +166,7 @@ pub spec fn peel_helps(puzzle: Puzzle, tape: Arrangement, lid: Lid) -> Bool {
 }
 
 // Following a nudge gets nearer to peace. Following a circle keeps it, and gets nearer to a best
-// win. Neither moves the good tape.
+// win. Both keep the tape of a best win.
 pub spec fn Step.helps(self, puzzle: Puzzle, present: Arrangement, tape: Arrangement) -> Bool {
   match self {
     :nudge(pair) => nudge_helps(puzzle, present, tape, pair)

@@ -53,19 +53,26 @@ fn best_wins(puzzle: Puzzle, tape: Arrangement) -> List<Arrangement> {
   claim lists_just(result, puzzle.peaces, peace => is_best_win(puzzle, tape, peace))
 
   wins = puzzle.peaces.filter(peace => puzzle.is_won_by(peace))
-  fewest = wins.map(win => new_pairs(win, tape).size).min() else panic("a puzzle can be won")
+  fewest = wins.map(win => count_peels(tape, win)).min() else panic("a puzzle can be won")
   prove fewest == fewest_peels(puzzle, tape)
-  wins.filter(win => new_pairs(win, tape).size == fewest)
+  wins.filter(win => count_peels(tape, win) == fewest)
+}
+
+fn count_peels(tape: Arrangement, win: Arrangement) -> Int {
+  claim result == peels_to_reach(tape, win)
+
+  tape.pairs.count(pair => not win.pairs.has(pair))
 }
 
 // The peaces that keep every taped lid that some one best win keeps.
 fn peaces_to_aim_for(puzzle: Puzzle, tape: Arrangement) -> List<Arrangement> {
   claim never panics
-  claim lists_just(result, puzzle.peaces, peace => keeps_good_tape(puzzle, tape, peace))
+  claim lists_just(result, puzzle.peaces, peace => keeps_tape_of_a_best_win(puzzle, tape, peace))
 
   wins = best_wins(puzzle, tape)
   prove every peace in puzzle.peaces {
-    wins.any(win => keeps_as_much(tape, peace, win)) == keeps_good_tape(puzzle, tape, peace)
+    wins.any(win => keeps_as_much(tape, peace, win))
+      == keeps_tape_of_a_best_win(puzzle, tape, peace)
   }
 
   puzzle.peaces.filter(peace => wins.any(win => keeps_as_much(tape, peace, win)))
@@ -84,7 +91,7 @@ fn step_toward_peace(puzzle: Puzzle, present: Arrangement, tape: Arrangement) ->
   claim never panics
   claim result.suits(puzzle, present) and result.helps(puzzle, present, tape)
 
-  proof a_best_win_keeps_good_tape(puzzle, tape)
+  proof some_peace_can_be_aimed_for(puzzle, tape)
   nearest = peaces_to_aim_for(puzzle, tape)
       .min_by(peace => (new_pairs(present, peace).size, puzzle.is_won_by(peace)))
     else panic("a best win is such a peace")

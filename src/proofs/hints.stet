@@ -23,14 +23,17 @@ proof fn pair_of_the_nearest_peace_helps(
 ) {
   require every held in tape.pairs { from.pairs.has(held) }
   require any peace in puzzle.peaces { identical(peace, goal) }
-  require keeps_good_tape(puzzle, tape, goal), goal.pairs.has(pair), not from.pairs.has(pair)
+  require keeps_tape_of_a_best_win(puzzle, tape, goal),
+    goal.pairs.has(pair),
+    not from.pairs.has(pair)
   require missing_pairs(from, goal) == pairs_to_peace(puzzle, from, tape)
 
   claim nudge_helps(puzzle, from, tape, pair)
 
   prove every next: Arrangement {
     if from.becomes([pair], next) {
-      missing_pairs(next, goal) < missing_pairs(from, goal) and keeps_good_tape(puzzle, tape, next)
+      missing_pairs(next, goal) < missing_pairs(from, goal)
+        and keeps_tape_of_a_best_win(puzzle, tape, next)
     }
   } by {
     one_fewer_is_missing(from, next, goal, pair)
@@ -81,7 +84,7 @@ proof fn circle_toward_the_nearest_win_helps(
   // The circle stays on the way to the goal, so it moves no taped lid that the goal keeps.
   shared_pairs_stay(puzzle.cupboard, from, from.imagined_after(circle), goal)
   prove every next: Arrangement {
-    if from.becomes(circle, next) { keeps_good_tape(puzzle, tape, next) }
+    if from.becomes(circle, next) { keeps_tape_of_a_best_win(puzzle, tape, next) }
   } by {
     prove every held in tape.pairs { next.pairs.has(held) or not goal.pairs.has(held) }
   }

@@ -1,8 +1,8 @@
 // Why hints peel no more than a best win needs.
 part of hints
 
-proof fn a_best_win_keeps_good_tape(puzzle: Puzzle, tape: Arrangement) {
-  claim any peace in puzzle.peaces { keeps_good_tape(puzzle, tape, peace) }
+proof fn some_peace_can_be_aimed_for(puzzle: Puzzle, tape: Arrangement) {
+  claim any peace in puzzle.peaces { keeps_tape_of_a_best_win(puzzle, tape, peace) }
 
   prove any win in puzzle.peaces { is_best_win(puzzle, tape, win) }
 }
@@ -20,55 +20,51 @@ pub proof fn same_tape_same_aims(
   claim pairs_to_peace(puzzle, from, a) == pairs_to_peace(puzzle, from, b)
   claim places_to_win(puzzle, from, a) == places_to_win(puzzle, from, b)
 
-  prove every peace in puzzle.peaces { missing_pairs(peace, a) == missing_pairs(peace, b) } by {
-    no_more_are_missing(peace, a, peace, b)
-    no_more_are_missing(peace, b, peace, a)
+  prove every peace in puzzle.peaces { peels_to_reach(a, peace) == peels_to_reach(b, peace) } by {
+    no_more_to_peel(a, peace, b, peace)
+    no_more_to_peel(b, peace, a, peace)
   }
 
   prove every peace in puzzle.peaces {
-    keeps_good_tape(puzzle, a, peace) == keeps_good_tape(puzzle, b, peace)
+    keeps_tape_of_a_best_win(puzzle, a, peace) == keeps_tape_of_a_best_win(puzzle, b, peace)
   } by {
-    good_tape_carries_over(puzzle, a, b, peace)
-    good_tape_carries_over(puzzle, b, a, peace)
+    aim_carries_over(puzzle, a, b, peace)
+    aim_carries_over(puzzle, b, a, peace)
   }
 }
 
-proof fn good_tape_carries_over(
-  puzzle: Puzzle,
-  a: Arrangement,
-  b: Arrangement,
-  peace: Arrangement,
-) {
+proof fn aim_carries_over(puzzle: Puzzle, a: Arrangement, b: Arrangement, peace: Arrangement) {
   require every pair in b.pairs { a.pairs.has(pair) }
   require every win in puzzle.peaces { is_best_win(puzzle, a, win) == is_best_win(puzzle, b, win) }
 
-  claim if keeps_good_tape(puzzle, a, peace) { keeps_good_tape(puzzle, b, peace) }
+  claim if keeps_tape_of_a_best_win(puzzle, a, peace) { keeps_tape_of_a_best_win(puzzle, b, peace) }
 }
 
-// If each pair that's missing in one case is missing in the other, then no more are.
-proof fn no_more_are_missing(
-  from: Arrangement,
-  to: Arrangement,
-  other_from: Arrangement,
-  other_to: Arrangement,
+// If each lid that has to be peeled in one case has to be in the other, then no more do.
+proof fn no_more_to_peel(
+  tape: Arrangement,
+  win: Arrangement,
+  other_tape: Arrangement,
+  other_win: Arrangement,
 ) {
-  require every pair in to.pairs {
-    from.pairs.has(pair) or (other_to.pairs.has(pair) and not other_from.pairs.has(pair))
+  require every pair in tape.pairs {
+    win.pairs.has(pair) or (other_tape.pairs.has(pair) and not other_win.pairs.has(pair))
   }
 
-  claim missing_pairs(from, to) <= missing_pairs(other_from, other_to)
-  claim if any pair in other_to.pairs {
-    not other_from.pairs.has(pair) and not to.pairs.has(pair)
+  claim peels_to_reach(tape, win) <= peels_to_reach(other_tape, other_win)
+  claim if any pair in other_tape.pairs {
+    not other_win.pairs.has(pair) and not tape.pairs.has(pair)
   } {
-    missing_pairs(from, to) < missing_pairs(other_from, other_to)
+    peels_to_reach(tape, win) < peels_to_reach(other_tape, other_win)
   }
 
-  fewer = to.pairs.keys().filter(pair => not from.pairs.has(pair))
-  more = other_to.pairs.keys().filter(pair => not other_from.pairs.has(pair))
-  prove fewer.size == missing_pairs(from, to) and more.size == missing_pairs(other_from, other_to)
+  fewer = tape.pairs.keys().filter(pair => not win.pairs.has(pair))
+  more = other_tape.pairs.keys().filter(pair => not other_win.pairs.has(pair))
+  prove fewer.size == peels_to_reach(tape, win)
+    and more.size == peels_to_reach(other_tape, other_win)
   pigeonhole(fewer, pair => pair, more)
-  prove every pair in other_to.pairs {
-    other_from.pairs.has(pair) or to.pairs.has(pair) or (more.has(pair) and not fewer.has(pair))
+  prove every pair in other_tape.pairs {
+    other_win.pairs.has(pair) or tape.pairs.has(pair) or (more.has(pair) and not fewer.has(pair))
   }
 
   prove if fewer.size == more.size {
@@ -79,11 +75,11 @@ proof fn no_more_are_missing(
 pub proof fn no_win_needs_fewer_peels(puzzle: Puzzle, tape: Arrangement) {
   claim every win: Arrangement {
     if is_solution(puzzle.cupboard, puzzle.demands, win) {
-      fewest_peels(puzzle, tape) <= missing_pairs(win, tape)
+      fewest_peels(puzzle, tape) <= peels_to_reach(tape, win)
     }
   } by {
     if puzzle.peaces.first_where(peace => peace == win) is some(listed) {
-      no_more_are_missing(listed, tape, win, tape)
+      no_more_to_peel(tape, listed, tape, win)
       prove is_solution(puzzle.cupboard, puzzle.demands, listed)
     }
   }
@@ -104,10 +100,10 @@ pub proof fn peeling_leaves_fewer_to_peel(
 
   prove every win in puzzle.peaces {
     if any pair in tape.pairs { pair.lid == lid and not win.pairs.has(pair) } {
-      missing_pairs(win, left) < missing_pairs(win, tape)
+      peels_to_reach(left, win) < peels_to_reach(tape, win)
     }
   } by {
-    no_more_are_missing(win, left, win, tape)
+    no_more_to_peel(left, win, tape, win)
   }
 }
 
@@ -126,7 +122,7 @@ pub proof fn peeling_is_needed_to_win(puzzle: Puzzle, tape: Arrangement) {
 
 // A lid that's in the way of a helpful step is one that some best win has elsewhere.
 pub proof fn peeling_helps(puzzle: Puzzle, tape: Arrangement, next: Arrangement) {
-  require keeps_good_tape(puzzle, tape, next)
+  require keeps_tape_of_a_best_win(puzzle, tape, next)
 
   claim every pair in tape.pairs { next.pairs.has(pair) or peel_helps(puzzle, tape, pair.lid) }
 }
