@@ -1,11 +1,11 @@
 // One puzzle in play: the player's moves and tape, and the hints that they've seen.
-part move_specs, proofs/game
+part hints_win, move_specs, proofs/hints_win
 
 import ./arrangement { Arrangement, swapped, following }
 import ./circles { is_open, open_circle_keeps_the_peace, open_circles }
 import ./cupboard { Cupboard }
 import ./demands { is_solution }
-import ./hints { Hint, fewest_peels, next_step, places_to_win }
+import ./hints { Hint, fewest_peels, next_step, peels_to_reach, places_to_win }
 import ./kitchenware { Container, Lid, Pair }
 import ./par { can_steer }
 import ./puzzle { Puzzle }
@@ -277,39 +277,3 @@ fn Game.move_to(edit self, take next: Arrangement) {
 }
 
 fn too_many_moves() -> never { panic("nobody makes 2^63 moves") }
-
-// A player who keeps following the hints wins, from any point in any game, whatever is taped. The
-// program never calls this: it's here for its claims.
-pub fn follow_hints_to_the_end(edit game: Game) {
-  claim terminates
-  claim never panics except [too_many_hints, too_many_moves]
-  claim succeeds and is_solution(game.puzzle.cupboard, game.puzzle.demands, game.present)
-
-  // No win could have been reached with fewer lids peeled.
-  claim every win: Arrangement {
-    if is_solution(game.puzzle.cupboard, game.puzzle.demands, win) {
-      (old game).taped.pairs.size - game.taped.pairs.size
-        <= hints.peels_to_reach((old game).taped, win)
-    }
-  }
-
-  spec start = game
-  proof hints.no_win_needs_fewer_peels(start.puzzle, start.taped)
-  while not game.is_won() {
-    // Each lid that's been peeled was one that had to be.
-    invariant identical(game.puzzle, start.puzzle)
-    invariant start.taped.pairs.size - game.taped.pairs.size
-      <= fewest_peels(start.puzzle, start.taped) - fewest_peels(start.puzzle, game.taped)
-
-    decreases (
-      game.taped.pairs.size,
-      game.steps_to_peace(),
-      places_to_win(game.puzzle, game.present, game.taped),
-    )
-
-    game.ask_for_hint()
-    spec hinted = game
-    game.follow_hint()
-    proof following_makes_progress(hinted, game)
-  }
-}
