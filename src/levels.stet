@@ -15,5 +15,7 @@ pub fn Level.numbered(number: Int) -> Level? {
   Level.all.first_where(level => level.number() == number)
 }
 
+pub fn Level.next(self) -> Level? { Level.numbered(@number() + 1) }
+
 expect Level.numbered(1) == :student and Level.numbered(6) == :grandmother
 expect Level.numbered(0) is none and Level.numbered(7) is none

@@ -1,6 +1,6 @@
 // These tests run the real main on a simulated machine.
 import server/scenarios { run_command }
-import ./commands
+import ./view
 
 fn with_game(scene: fn()) { scenarios.run(main, autostart: false, scene) }
 
@@ -9,7 +9,7 @@ test "the game starts at level 1, and ends with its input" with scenarios {
     run = run_command("", input: "")
     expect run.exit_code == 0 and run.stderr == ""
     expect run.stdout.starts_with(
-      "THE LIDS WANT A DIVORCE\n\n{commands.help}\n\n== Level 1: The Student Shelf (seed "
+      "THE LIDS WANT A DIVORCE\n\n{view.help}\n\n== Level 1: The Student Shelf (seed "
     )
   })
 }

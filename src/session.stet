@@ -13,7 +13,7 @@ pub fn Session.new(level: Level, seed: Int) -> Session {
   Session { level, seed, game: Game(Puzzle.deal(level, seed)) }
 }
 
-pub fn Session.welcome(self) -> Text { "THE LIDS WANT A DIVORCE\n\n{commands.help}\n\n{@screen()}" }
+pub fn Session.welcome(self) -> Text { view.welcome(@screen()) }
 
 spec fn Session.allows(self, command: Command) -> Bool {
   match command {
@@ -86,7 +86,7 @@ pub fn Session.answer(edit self, line: Str) -> Text {
   claim @seed != old @seed
     or every pair in (old @game).taped.pairs { @game.present.pairs.has(pair) }
 
-  command = commands.parse(line) catch mistake { return mistake.message }
+  command = commands.parse(line) catch mistake { return view.mistake_text(mistake) }
   @obey(command) catch refusal { view.refusal_text(refusal) }
 }
 
@@ -112,22 +112,16 @@ fn Session.obey(edit self, command: Command) -> Text {
     :follow => @game.follow_hint()
     :look => {}
     :deal(level) => @deal(level else @level)
-    :next_level => @deal(@next_level() else @level)
-    :help => return commands.help
+    :next_level => @deal(@level.next() else @level)
+    :help => return view.help
     :quit => {
       @is_over = true
-      return if @game.is_won() {
-        "You close the cupboard. Not a rattle."
-      } else {
-        "You close the cupboard. Something falls over inside."
-      }
+      return view.farewell(@game)
     }
   }
 
   @screen()
 }
-
-fn Session.next_level(self) -> Level? { Level.numbered(@level.number() + 1) }
 
 // Two seeds can deal the same puzzle. The largest seed is followed by the smallest.
 fn Session.deal(edit self, level: Level) {
@@ -149,10 +143,4 @@ fn Session.deal(edit self, level: Level) {
   }
 }
 
-fn Session.screen(self) -> Text {
-  heading = "== Level {@level.number()}: {@level.title} (seed {@seed}) =="
-  screen = "{heading} moves {@game.moves_made}, par {@game.puzzle.par}\n{view.board(@game)}"
-  if not @game.is_won() { return screen }
-  if @next_level() is some(next) { return "{screen}\nType \"next\" for {next.title}." }
-  "{screen}\nThat was the last level. Type \"new\" for another cupboard, or \"quit\"."
-}
+fn Session.screen(self) -> Text { view.screen(@level, @seed, @game) }

@@ -136,7 +136,7 @@ test "a stray q changes nothing, and ? and exit stand for help and quit" {
   }
 
   expect session.answer("look") == screen
-  expect session.answer("?") == commands.help
+  expect session.answer("?") == view.help
   expect session.answer("exit") == "You close the cupboard. Something falls over inside."
   expect session.is_over
 }

@@ -1,4 +1,5 @@
-// The words that the player reads. Each text is whole lines, without the last line feed.
+// The words that the player reads. Each text is whole lines, without the last line feed. The names
+// and jokes that fill them in come from the tables in kitchenware, levels and gossip.
 import unicode
 import ./arrangement { Arrangement }
 import ./circles { lids_move_up }
@@ -8,10 +9,56 @@ import ./demands { Demand }
 import ./game { Game, Refusal }
 import ./gossip
 import ./kitchenware { Lid, Pair }
+import ./levels { Level }
 
 const screen_width = 80
 
-pub fn board(game: Game) -> Text {
+pub const help = """
+  Pair the lids with containers so that nobody elopes and the cook is satisfied.
+  A lid and a container elope if each ranks the other ahead of its [partner].
+  Anything that's single will take whatever fits. Something may be left over.
+  Par is the fewest moves that win by "propose" and "circle" alone.
+
+    amber soup     put a lid on a container, leaving their old partners single
+    a s, c j       the same, by first letters, and several at once
+    swap a c f     each lid takes the next one's container, in a circle
+    lift amber     take a lid off
+    tape amber     keep a lid where it is, until you "peel amber"
+    clear          take all the lids off, unless they're taped
+    propose lids   make the peace that's best for the lids, or for the containers
+    circles        list the circles of exchanges that keep the peace
+    circle 2       take one of them
+    undo           take back a move
+    hint           show a step toward peace, or from there, a circle of exchanges
+    follow         do what the hint said
+    look           show the cupboard again
+    next           go on to the next level
+    new, new 3     open another cupboard, at this level or any from 1 to 6
+    help, quit
+  """
+
+pub fn welcome(first_screen: Str) -> Text { "THE LIDS WANT A DIVORCE\n\n{help}\n\n{first_screen}" }
+
+pub fn farewell(game: Game) -> Text {
+  if game.is_won() {
+    "You close the cupboard. Not a rattle."
+  } else {
+    "You close the cupboard. Something falls over inside."
+  }
+}
+
+pub fn screen(level: Level, seed: Int, game: Game) -> Text {
+  heading = "== Level {level.number()}: {level.title} (seed {seed}) =="
+  shown = "{heading} moves {game.moves_made}, par {game.puzzle.par}\n{board(game)}"
+  if game.is_won() { "{shown}\n{advice_after_a_win(level)}" } else { shown }
+}
+
+fn advice_after_a_win(level: Level) -> Text {
+  if level.next() is some(next) { return "Type \"next\" for {next.title}." }
+  `That was the last level. Type "new" for another cupboard, or "quit".`
+}
+
+fn board(game: Game) -> Text {
   cupboard = game.puzzle.cupboard
   var parts: List<Text> = [
     "LIDS, and the containers that they fit, favorite first",
@@ -89,13 +136,13 @@ fn favorites(top: Size) -> Text {
 
 fn verdict(game: Game) -> Text {
   if game.is_won() {
-    help = if game.hints_taken == 0 {
+    hints = if game.hints_taken == 0 {
       "no hints"
     } else {
       game.hints_taken.with_noun("hint", "hints")
     }
 
-    return "YOU WIN, with {help}! Nobody wants a divorce, and dinner is served.\n{score(game)}"
+    return "YOU WIN, with {hints}! Nobody wants a divorce, and dinner is served.\n{score(game)}"
   }
 
   elopements = game.puzzle.cupboard.elopements(game.present)
@@ -216,6 +263,22 @@ fn circle_text(game: Game, circle: [Pair], number: Int) -> Text {
     """
 }
 
+// This answers both a word that isn't a number and a number that isn't listed.
+const circle_advice = `Name a circle by its number. Type "circles" to list them.`
+
+pub fn mistake_text(mistake: Mistake) -> Text {
+  match mistake {
+    :not_understood => `Name a lid and a container, as in "amber soup", or type "help".`
+    :bad_swap => `Name two or more lids, as in "swap amber cork".`
+    :bad_lift => `Name one lid, as in "lift amber".`
+    :bad_tape => `Name one lid, as in "tape amber".`
+    :bad_peel => `Name one lid, as in "peel amber".`
+    :bad_level => `The levels go from 1 to 6, as in "new 3".`
+    :bad_side => `Type "propose lids" or "propose containers".`
+    :bad_circle => circle_advice
+  }
+}
+
 pub fn refusal_text(refusal: Refusal) -> Text {
   match refusal {
     :no_such_lid(lid) => "There's no {lid.name} lid in this cupboard."
@@ -228,6 +291,6 @@ pub fn refusal_text(refusal: Refusal) -> Text {
     :nothing_to_undo => "There's nothing to undo."
     :no_hint_to_follow => "Ask for a \"hint\" first."
     :no_peace => `Make peace first, by hand or by "propose lids".`
-    :no_such_circle => Mistake.bad_circle.message
+    :no_such_circle => circle_advice
   }
 }

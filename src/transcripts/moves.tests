@@ -1,9 +1,9 @@
 // Sittings in which the lids are moved by hand, and the help that explains how.
-import ../commands
+import ../view
 import ./replay { expect_transcript }
 
 test "the help explains par and each command" {
-  expect commands.help == """
+  expect view.help == """
     Pair the lids with containers so that nobody elopes and the cook is satisfied.
     A lid and a container elope if each ranks the other ahead of its [partner].
     Anything that's single will take whatever fits. Something may be left over.
