@@ -9,6 +9,8 @@ pub table Level | title: Str              | lids: Size | containers: Size | peac
   grandmother   | "Grandmother's Pantry"  | 9          | 9                | 20           | 4
 }
 
+pub const level_count = Level.all.size
+
 pub fn Level.number(self) -> Int { Int(self) + 1 }
 
 pub fn Level.numbered(number: Int) -> Level? {

@@ -1,12 +1,12 @@
 // Reads commands from standard input, a line at a time, and prints the answers.
 import cli
 import io
-import ./levels { Level }
+import ./levels { Level, level_count }
 import ./session { Session }
 
 const fresh_seeds = 100_000  // A seed that the program picks is short enough to pass to a friend.
 
-type LevelNumber = Int where 1 <= it <= 6
+type LevelNumber = Int where 1 <= it <= level_count
 
 // The Lids Want a Divorce: pair lids with containers so that no two would run off together.
 data Options {

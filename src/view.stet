@@ -9,7 +9,7 @@ import ./demands { Demand }
 import ./game { Game, Refusal }
 import ./gossip
 import ./kitchenware { Lid, Pair }
-import ./levels { Level }
+import ./levels { Level, level_count }
 
 const screen_width = 80
 
@@ -33,7 +33,7 @@ pub const help = """
     follow         do what the hint said
     look           show the cupboard again
     next           go on to the next level
-    new, new 3     open another cupboard, at this level or any from 1 to 6
+    new, new 3     open another cupboard, at this level or any from 1 to {level_count}
     help, quit
   """
 
@@ -273,7 +273,7 @@ pub fn mistake_text(mistake: Mistake) -> Text {
     :bad_lift => `Name one lid, as in "lift amber".`
     :bad_tape => `Name one lid, as in "tape amber".`
     :bad_peel => `Name one lid, as in "peel amber".`
-    :bad_level => `The levels go from 1 to 6, as in "new 3".`
+    :bad_level => "The levels go from 1 to {level_count}, as in \"new 3\"."
     :bad_side => `Type "propose lids" or "propose containers".`
     :bad_circle => circle_advice
   }
