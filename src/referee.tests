@@ -40,6 +40,20 @@ fn Row.envy(self) -> Int {
 
 fn Row.wants(self, other: Row) -> Bool { @ranking[..@envy()].has(other.name) }
 
+// A screen that shows the cupboard.
+data Board { heading: Text, lids: List<Row>, containers: List<Row>, demands: List<Text> }
+
+fn read_board(screen: Str) -> Board {
+  Board {
+    heading: screen.lines()[0],
+    lids: section(screen, "LIDS").map(read_row),
+    containers: section(screen, "CONTAINERS").map(read_row),
+    demands: section(screen, "THE COOK"),
+  }
+}
+
+fn Board.rows(self) -> List<Row> { @lids + @containers }
+
 fn named(rows: [Row], name: Str) -> Row {
   rows.first_where(row => row.name == name) else panic("{name} isn't on the screen")
 }
@@ -85,13 +99,12 @@ fn fits_the_screen(line: Str) -> Bool {
 fn judge(screen: Str) {
   expect screen.lines().all(fits_the_screen)
   if not screen.starts_with("== Level") { return }
-  lids = section(screen, "LIDS").map(read_row)
-  containers = section(screen, "CONTAINERS").map(read_row)
-  rows = lids + containers
+  board = read_board(screen)
+  rows = board.rows()
 
   var eloping = List<Text>()
-  for lid in lids {
-    for container in containers {
+  for lid in board.lids {
+    for container in board.containers {
       expect (lid.partner == container.name) == (container.partner == lid.name)
       if lid.wants(container) and container.wants(lid) {
         eloping.push("{lid.name} {container.name}")
@@ -105,12 +118,11 @@ fn judge(screen: Str) {
     expect reported_elopements(screen) == eloping
   }
 
-  demands = section(screen, "THE COOK")
-  for demand in demands {
+  for demand in board.demands {
     expect demand.starts_with("[x]") == is_obeyed(rows, demand[4..])
   }
 
-  is_satisfied = demands.all(demand => demand.starts_with("[x]"))
+  is_satisfied = board.demands.all(demand => demand.starts_with("[x]"))
   expect screen.contains("YOU WIN") == (eloping.is_empty() and is_satisfied)
   expect screen.contains("PEACE") == (eloping.is_empty() and not is_satisfied)
 }
@@ -142,7 +154,7 @@ fn Move.typed(self) -> Text {
 
 // What the game should look like, going by the help's words and by what has been typed.
 data Record {
-  opening: Text,  // the first screen
+  opening: Board,  // the first screen
   couples: Set<Couple> = Set(),
   past: List<Set<Couple>> = [],
   taped: Set<Text> = Set(),
@@ -153,8 +165,8 @@ data Record {
   moves: Int = 0,
 }
 
-fn Record.par(self) -> Int {
-  @opening.lines()[0].cut_last(' ').1?.to_int() else panic("the heading has no par")
+fn Board.par(self) -> Int {
+  @heading.cut_last(' ').1?.to_int() else panic("the heading has no par")
 }
 
 fn Record.container_of(self, lid: Str) -> Text? {
@@ -165,10 +177,9 @@ fn Record.container_of(self, lid: Str) -> Text? {
 fn Record.outcome(self, move: Move) -> Set<Couple>? {
   match move {
     :put(joined) => {
-      lids = section(@opening, "LIDS").map(read_row)
       var next = copy @couples
       for new in joined {
-        if not lids.any(lid => lid.name == new.lid and lid.ranking.has(new.container)) {
+        if not @opening.lids.any(lid => lid.name == new.lid and lid.ranking.has(new.container)) {
           return none
         }
 
@@ -219,33 +230,35 @@ fn Record.without_tape(self, session: Session) -> (Record, Session) {
 }
 
 // The heading, the rankings and the demands, which no move may change.
-fn fixed_words(screen: Str) -> List<Text> {
-  rows = section(screen, "LIDS") + section(screen, "CONTAINERS")
-  var words = section(screen, "THE COOK").map(demand => "{demand[4..]}")
-  words.push(screen.cut_text(" moves ").0)
-  for word in rows.join(" ").words() { words.push(word.trim_chars(ascii_set("[]"))) }
+fn Board.fixed_words(self) -> List<Text> {
+  var words = @demands.map(demand => "{demand[4..]}")
+  words.push(@heading.cut_text(" moves ").0)
+  for row in @rows() {
+    for word in row.line.words() { words.push(word.trim_chars(ascii_set("[]"))) }
+  }
+
   words
 }
 
-fn shown_couples(screen: Str) -> Set<Couple> {
-  lids = section(screen, "LIDS").map(read_row)
-  Set.of(lids.filter_map(lid => Couple { lid: lid.name, container: try lid.partner }))
+fn Board.couples(self) -> Set<Couple> {
+  Set.of(@lids.filter_map(lid => Couple { lid: lid.name, container: try lid.partner }))
 }
 
 fn Record.compare(self, screen: Str) {
   judge(screen)
-  expect fixed_words(screen) == fixed_words(@opening)
-  expect shown_couples(screen) == @couples
+  board = read_board(screen)
+  expect board.fixed_words() == @opening.fixed_words()
+  expect board.couples() == @couples
   expect screen.count("TAPED") == Int(not @taped.is_empty())
   expect @taped.is_empty()
     or screen.contains("\nTAPED DOWN: {@taped.keys().sorted().join(", ")}\nTHE COOK")
-  expect screen.lines()[0].ends_with(") == moves {@moves}, par {@par()}")
+  expect board.heading.ends_with(") == moves {@moves}, par {@opening.par()}")
   if screen.contains("YOU WIN") {
     expect screen.contains("\nThat took {@moves} {if @moves == 1 { "move" } else { "moves" }}: ")
-    expect screen.contains(match (@moves - @par()).sign() {
+    expect screen.contains(match (@moves - @opening.par()).sign() {
       0 => ": par.\n"
-      1 => ": {@moves - @par()} over par.\n"
-      else => ": {@par() - @moves} under par.\n"
+      1 => ": {@moves - @opening.par()} over par.\n"
+      else => ": {@opening.par() - @moves} under par.\n"
     })
 
     expect screen.contains(match @hints {
@@ -307,7 +320,7 @@ fn is_effect(line: Str) -> Bool { line.starts_with("meets: ") or line.starts_wit
 
 // The rows as they would be printed with these couples.
 fn Record.rows_with(self, couples: Set<Couple>) -> List<Row> {
-  var rows = (section(@opening, "LIDS") + section(@opening, "CONTAINERS")).map(read_row)
+  var rows = @opening.rows()
   for edit row in rows {
     for couple in couples {
       if row.name == couple.lid { row.partner = couple.container }
@@ -323,7 +336,7 @@ fn Record.effects(self, circle: [Couple]) -> List<Text> {
   before = @rows_with(@couples)
   after = @rows_with(@outcome(:put(circle)) else panic("the circle doesn't fit"))
   var lines = List<Text>()
-  for line in section(@opening, "THE COOK") {
+  for line in @opening.demands {
     demand = line[4..].cut('.').0
     match (is_obeyed(before, demand), is_obeyed(after, demand)) {
       (false, true) => lines.push("meets: {demand}.")
@@ -337,7 +350,7 @@ fn Record.effects(self, circle: [Couple]) -> List<Text> {
 
 // Judges the words of a circle, and returns the couples that it would make.
 fn read_circle(hint: Str, screen: Str) -> List<Couple> {
-  rows = (section(screen, "LIDS") + section(screen, "CONTAINERS")).map(read_row)
+  rows = read_board(screen).rows()
   section(hint, "HINT").filter(line => not is_effect(line)).map(line => {
     [lid, "takes", "the", container, _, "from", holder] =
       line.words().list() else panic("unknown exchange: {line}")
@@ -384,7 +397,7 @@ fn Record.steer(edit self, edit session: Session, edit rng: Rng) {
     proposal = if rng.chance(0.5) { "propose lids" } else { "propose containers" }
     var peeled = @without_tape(session).1
     answer = session.answer(proposal)
-    shown_couples(peeled.answer(proposal))
+    read_board(peeled.answer(proposal)).couples()
   }
 
   if @is_stopped_by_tape(edit session, next, answer) { return }
@@ -493,8 +506,8 @@ fn random_move(lids: [Row], edit rng: Rng) -> Move {
 
 fn play_at_random(level: Level, seed: Int, uses_tape: Bool = false) {
   var session = Session(level, seed), rng = random.new(seed)
-  var record = Record { opening: session.answer("look") }
-  lids = section(record.opening, "LIDS").map(read_row)
+  var record = Record { opening: read_board(session.answer("look")) }
+  lids = record.opening.lids
   for _ in 0..3 {
     for _ in 0..30 {
       while rng.chance(0.15) { _ = record.ask(edit session) }
