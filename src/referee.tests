@@ -152,15 +152,16 @@ fn Move.typed(self) -> Text {
   }
 }
 
+// What a hint said to join or to peel, and what was taped at the time.
+data Advice { move: Move, taped: Set<Text> }
+
 // What the game should look like, going by the help's words and by what has been typed.
 data Record {
   opening: Board,  // the first screen
   couples: Set<Couple> = Set(),
   past: List<Set<Couple>> = [],
   taped: Set<Text> = Set(),
-  advice: List<Couple>? = none,     // what a hint has said to join since the last move
-  lid_to_peel: Text? = none,        // if the latest hint since then said to peel one
-  advised_tape: Set<Text> = Set(),  // what was taped when that advice was given
+  advice: List<Advice> = [],  // every hint since the last move, the latest last
   hints: Int = 0,
   moves: Int = 0,
 }
@@ -212,9 +213,10 @@ fn Record.outcome(self, move: Move) -> Set<Couple>? {
   }
 }
 
+// What `follow` should do.
 fn Record.advised(self) -> Move? {
-  lid = @lid_to_peel else return :put(try @advice)
-  if @taped.has(lid) { :peel(lid) } else { none }
+  move = (try @advice.last()).move
+  if move is :peel(lid) and not @taped.has(lid) { none } else { move }
 }
 
 // The alphabetically first taped lid that would be off its container.
@@ -287,7 +289,7 @@ fn Record.play(edit self, edit session: Session, move: Move) {
     :undo => {
       _ = @past.pop()
       @couples = next
-      @forget_hints()
+      @advice.clear()
     }
     else => @move_to(next)
   }
@@ -303,16 +305,11 @@ fn Record.is_stopped_by_tape(self, edit session: Session, next: Set<Couple>, ans
   true
 }
 
-fn Record.forget_hints(edit self) {
-  @advice = none
-  @lid_to_peel = none
-}
-
 fn Record.move_to(edit self, next: Set<Couple>) {
   if next == @couples { return }
   @past.push(@couples)
   @couples = next
-  @forget_hints()
+  @advice.clear()
   @moves += 1
 }
 
@@ -438,11 +435,7 @@ fn Record.ask(edit self, edit session: Session) -> Move? {
     and next != @couples
     and @outcome(:put(advice)) == next
     and @torn_lid(next) is none
-  if @advice is some(earlier) and @taped == @advised_tape { expect advice == earlier }
-  @count_hint()
-  @advice = advice
-  @advised_tape = @taped
-  @lid_to_peel = none
+  @note_hint(:put(advice))
   move
 }
 
@@ -460,13 +453,15 @@ fn Record.read_peeling(edit self, session: Session, hint: Str) -> Move {
   next = @outcome(step) else panic("the hint doesn't fit")
   lid = @torn_lid(next) else panic("no tape is in the way")
   expect hint.contains(" the {lid} lid") and hint.ends_with("Type \"follow\", or \"peel {lid}\".")
-  @count_hint()
-  @lid_to_peel = lid
+  @note_hint(:peel(lid))
   :peel(lid)
 }
 
-fn Record.count_hint(edit self) {
-  if @advice is none and @lid_to_peel is none { @hints += 1 }
+// Until the lids move, only the first hint counts, and the same tape gets the same hint.
+fn Record.note_hint(edit self, move: Move) {
+  expect @advice.all(earlier => earlier.taped != @taped or earlier.move == move)
+  if @advice.is_empty() { @hints += 1 }
+  @advice.push(Advice { move, taped: @taped })
 }
 
 // Takes each hint, by `follow` or by the move that it spells out, until the screen shows a win.
