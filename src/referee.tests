@@ -2,132 +2,10 @@
 // demands alone, by the words of the spec. It also keeps its own record of the moves that were
 // typed, which each screen has to match. The judging uses none of the game's code.
 import random { Rng }
+import ./referee/judging { is_obeyed, judge }
+import ./referee/screens { Board, Couple, Row, named, read_board, section }
 import ./levels { Level }
 import ./session { Session }
-
-data Row { name: Text, line: Text, ranking: List<Text>, partner: Text? }
-
-fn section(screen: Str, heading: Str) -> List<Text> {
-  var lines = List<Text>(), is_inside = false
-  for line in screen.lines() {
-    if not line.starts_with(" ") {
-      is_inside = line.starts_with(heading)
-    } else if is_inside {
-      lines.push(line.trim())
-    }
-  }
-
-  lines
-}
-
-fn read_row(line: Str) -> Row {
-  cells = line.split_text("  ").list()
-  choices = cells[cells.size - 1].words().list()
-  expect choices.count(choice => choice.starts_with("[")) <= 1
-  var row = Row { name: line.cut(' ').0, line, ranking: [], partner: none }
-  for choice in choices {
-    row.ranking.push(choice.trim_chars(ascii_set("[]")))
-    if choice.starts_with("[") { row.partner = row.ranking.last() }
-  }
-
-  row
-}
-
-// How many choices it likes more than its present situation.
-fn Row.envy(self) -> Int {
-  @ranking.find_where(choice => @partner == choice) else @ranking.size
-}
-
-fn Row.wants(self, other: Row) -> Bool { @ranking[..@envy()].has(other.name) }
-
-// A screen that shows the cupboard.
-data Board { heading: Text, lids: List<Row>, containers: List<Row>, demands: List<Text> }
-
-fn read_board(screen: Str) -> Board {
-  Board {
-    heading: screen.lines()[0],
-    lids: section(screen, "LIDS").map(read_row),
-    containers: section(screen, "CONTAINERS").map(read_row),
-    demands: section(screen, "THE COOK"),
-  }
-}
-
-fn Board.rows(self) -> List<Row> { @lids + @containers }
-
-fn named(rows: [Row], name: Str) -> Row {
-  rows.first_where(row => row.name == name) else panic("{name} isn't on the screen")
-}
-
-fn is_obeyed(rows: [Row], demand: Str) -> Bool {
-  words = demand.cut('.').0.words().list()
-  subject = named(rows, words[2])
-  match words[4..] {
-    ["covered", "by", "something", quality] =>
-      subject.partner is some(lid) and named(rows, lid).line.contains(quality)
-    ["off", "the", container, _] => subject.partner != container
-    ["its", "first", "choice"] => subject.partner is not none and subject.envy() == 0
-    ["one", "of", "its", "top", top] =>
-      subject.partner is not none and subject.envy() < (top.to_int() else panic("not a number"))
-    else => panic("unknown demand: {demand}")
-  }
-}
-
-fn reported_elopements(screen: Str) -> List<Text> {
-  var reported = List<Text>()
-  for line in section(screen, "ELOPING") {
-    lovers = line.cut_text(" with ").1 else panic("nobody to elope with")
-    for lover in lovers.words() {
-      if lover != "or" {
-        reported.push("{line.cut(' ').0} {lover.trim_chars(ascii_set(",."))}")
-      }
-    }
-  }
-
-  reported
-}
-
-// A heading is never wrapped. The longest, with a seed of 20 characters, has room for only two
-// digits of moves.
-fn fits_the_screen(line: Str) -> Bool {
-  if line.cut_text("== moves ").1 is some(score) {
-    return line.size - max(score.cut(',').0.size - 2, 0) <= 80
-  }
-
-  line.size <= 80
-}
-
-fn judge(screen: Str) {
-  expect screen.lines().all(fits_the_screen)
-  if not screen.starts_with("== Level") { return }
-  board = read_board(screen)
-  rows = board.rows()
-
-  var eloping = List<Text>()
-  for lid in board.lids {
-    for container in board.containers {
-      expect (lid.partner == container.name) == (container.partner == lid.name)
-      if lid.wants(container) and container.wants(lid) {
-        eloping.push("{lid.name} {container.name}")
-      }
-    }
-  }
-
-  if rows.all(row => row.partner is none) {
-    expect screen.contains("ELOPING: everyone is single")
-  } else {
-    expect reported_elopements(screen) == eloping
-  }
-
-  for demand in board.demands {
-    expect demand.starts_with("[x]") == is_obeyed(rows, demand[4..])
-  }
-
-  is_satisfied = board.demands.all(demand => demand.starts_with("[x]"))
-  expect screen.contains("YOU WIN") == (eloping.is_empty() and is_satisfied)
-  expect screen.contains("PEACE") == (eloping.is_empty() and not is_satisfied)
-}
-
-data Couple { lid: Text, container: Text }
 
 type Move =
   | put(List<Couple>)
@@ -164,10 +42,6 @@ data Record {
   advice: List<Advice> = [],  // every hint since the last move, the latest last
   hints: Int = 0,
   moves: Int = 0,
-}
-
-fn Board.par(self) -> Int {
-  @heading.cut_last(' ').1?.to_int() else panic("the heading has no par")
 }
 
 fn Record.container_of(self, lid: Str) -> Text? {
@@ -229,21 +103,6 @@ fn Record.without_tape(self, session: Session) -> (Record, Session) {
   var record = copy self, peeled = copy session
   for lid in @taped { record.play(edit peeled, :peel(lid)) }
   (record, peeled)
-}
-
-// The heading, the rankings and the demands, which no move may change.
-fn Board.fixed_words(self) -> List<Text> {
-  var words = @demands.map(demand => "{demand[4..]}")
-  words.push(@heading.cut_text(" moves ").0)
-  for row in @rows() {
-    for word in row.line.words() { words.push(word.trim_chars(ascii_set("[]"))) }
-  }
-
-  words
-}
-
-fn Board.couples(self) -> Set<Couple> {
-  Set.of(@lids.filter_map(lid => Couple { lid: lid.name, container: try lid.partner }))
 }
 
 fn Record.compare(self, screen: Str) {
