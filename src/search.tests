@@ -57,3 +57,13 @@ test "matches trying every arrangement of a dealt cupboard, at each level" {
   cupboard = Puzzle.deal(each(Level.all), each(0..3)).cupboard
   expect_finds(cupboard, peaces_among(cupboard, Arrangement(), fitting_pairs(cupboard)))
 }
+
+// A hint's ties go by this order, so changing it would change the hints.
+test "the peaces come in alphabetical order of each lid's container in turn" {
+  puzzle = Puzzle.deal(each(Level.all), each(0..5))
+  spellings = puzzle.peaces.map(peace => {
+    peace.pairs.keys().sorted_by(pair => pair.lid.name).map(pair => pair.container.name).join(" ")
+  })
+
+  expect spellings.is_sorted()
+}
