@@ -146,7 +146,6 @@ fn circle_to(cupboard: Cupboard, from: Arrangement, to: Arrangement) -> List<Pai
 
   proof same_things_are_single(cupboard, from, to)
   proof same_things_are_single(cupboard, to, from)
-  prove any new in to.pairs { not from.pairs.has(new) }
   var pair = to.pairs.difference(from.pairs).keys().min_by(new => Int(new.lid))
     else panic("neighbors differ")
   spec first = pair
@@ -165,7 +164,6 @@ fn circle_to(cupboard: Cupboard, from: Arrangement, to: Arrangement) -> List<Pai
     decreases Lid.all.size - circle.size
 
     proof pigeonhole_in_range(circle, new => Int(new.lid), 0, Lid.all.size)
-    prove circle.size <= Lid.all.size
     circle.push(pair)
     prove from.lid_of(pair.container) is not none
     lid = from.lid_of(pair.container) else panic("every peace covers the same containers")
@@ -174,9 +172,7 @@ fn circle_to(cupboard: Cupboard, from: Arrangement, to: Arrangement) -> List<Pai
     pair = Pair { lid, container }
   }
 
-  prove every at in 1..circle.size { circle[at] != pair } by {
-    prove circle[at - 1].container != circle[circle.size - 1].container
-  }
+  prove every at in 1..circle.size { circle[at] != pair }
 
   circle
 }

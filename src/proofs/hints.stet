@@ -64,7 +64,6 @@ proof fn circle_toward_the_nearest_win_helps(
   claim circle_helps(puzzle, from, tape, circle)
     and every pair in circle { puzzle.cupboard.fits(pair) }
 
-  only_the_circle_moves(from, circle)
   open_circle_keeps_the_peace(puzzle.cupboard, from, circle)
   between_is_nearer(puzzle.cupboard, from, from.imagined_after(circle), goal)
   prove every next: Arrangement {
